@@ -1,0 +1,98 @@
+// Reads the teacher's file. README.md describes its format.
+import ./network { Amount, Network, Pipe }
+
+// `note` is what the teacher wants the class to read before the first push.
+pub data Lesson { title: Text, note: Text, network: Network }
+
+pub table Problem  | message: Str {
+  unknown_line     | "expected title, note, source, sink, junctions, or a pipe such as A -> B 5"
+  bad_pipe         | "a pipe is written like A -> B 5"
+  bad_capacity     | "a capacity has to be a whole number, 0 or more"
+  too_large        | "the capacities add up to more than 9,223,372,036,854,775,807"
+  loop_pipe        | "a pipe has to join two different junctions"
+  unknown_junction | "this pipe names a junction that no source, sink or junctions line declares"
+  bad_name         | "a junction's name can't contain -> or a control character"
+  repeated_name    | "this line declares a junction that's already declared"
+  repeated_line    | "there can only be one title, one source and one sink"
+  not_one_name     | "the source and the sink are one junction each"
+  no_source        | "there's no source line"
+  no_sink          | "there's no sink line"
+}
+
+// `line` counts from 1. It's none if the mistake is that a line is missing.
+pub data Mistake { line: Size?, problem: Problem }
+
+// What the lines other than pipes have said so far.
+type Declarations {
+  title: Text? = none,
+  notes: List<Text> = [],
+  junctions: Map<Text, Size> = Map(),
+  source: Size? = none,
+  sink: Size? = none,
+}
+
+pub fn parse(text: Str, default_title: Str) -> Lesson {
+  var declared = Declarations {}, pipe_lines = List<(Size, Text)>()
+  for index, line in text.trim_prefix("\u{feff}").lines() {
+    words = line.words().list()
+    if words.is_empty() or words[0].starts_with("#") { continue }
+    if words.get(1) == "->" {
+      pipe_lines.push((index + 1, line))
+    } else {
+      declared.add(words[0], words[1..]) catch problem { fail Mistake { line: index + 1, problem } }
+    }
+  }
+
+  source = declared.source else fail Mistake { line: none, problem: :no_source }
+  sink = declared.sink else fail Mistake { line: none, problem: :no_sink }
+
+  // Pipes are read last, so that they can come before their junctions. Checking their total here
+  // means that no sum of flows or capacities can overflow later.
+  var pipes = List<Pipe>(), total = 0
+  for (line, written) in pipe_lines {
+    pipe = declared.parse_pipe(written) catch problem { fail Mistake { line, problem } }
+    total = total.checked_add(pipe.capacity) else fail Mistake { line, problem: :too_large }
+    pipes.push(pipe)
+  }
+
+  Lesson {
+    title: declared.title else default_title,
+    note: declared.notes.join(" "),
+    network: Network { names: declared.junctions.keys(), pipes, source, sink },
+  }
+}
+
+fn Declarations.add(edit self, keyword: Str, words: [Str]) {
+  match keyword {
+    "title" if @title is none => @title = words.join(" ")
+    "source" if @source is none => @source = @add_one_junction(words)
+    "sink" if @sink is none => @sink = @add_one_junction(words)
+    "title" | "source" | "sink" => fail Problem.repeated_line
+    "note" => @notes.push(words.join(" "))
+    "junctions" => for name in words { _ = @add_junction(name) }
+    else => fail Problem.unknown_line
+  }
+}
+
+fn Declarations.add_one_junction(edit self, words: [Str]) -> Size {
+  [name] = words else fail Problem.not_one_name
+  @add_junction(name)
+}
+
+fn Declarations.add_junction(edit self, name: Str) -> Size {
+  if name.contains("->") or name.chars.any(c => c.is_unsafe_to_print()) { fail Problem.bad_name }
+  if @junctions.has(name) { fail Problem.repeated_name }
+  junction = @junctions.size
+  @junctions[name] = junction
+  junction
+}
+
+fn Declarations.parse_pipe(self, line: Str) -> Pipe {
+  [from_name, "->", to_name, digits] = line.words().list() else fail Problem.bad_pipe
+  from = @junctions.get(from_name) else fail Problem.unknown_junction
+  to = @junctions.get(to_name) else fail Problem.unknown_junction
+  if from == to { fail Problem.loop_pipe }
+  if not digits.bytes.all(digit => digit.is_digit()) { fail Problem.bad_capacity }
+  capacity: Amount = digits.to_int() else fail Problem.too_large
+  Pipe { from, to, capacity }
+}
