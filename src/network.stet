@@ -13,3 +13,19 @@ pub data Network { names: List<Text>, pipes: List<Pipe>, source: Size, sink: Siz
 pub fn Network.pipe_name(self, pipe: Size) -> Text {
   "{@names[@pipes[pipe].from]}→{@names[@pipes[pipe].to]}"
 }
+
+// A move through one pipe. A step that `is_back` goes against the pipe, and takes flow out of it.
+pub data Step { pipe: Size, is_back: Bool }
+
+pub fn Network.start_of(self, step: Step) -> Size {
+  if step.is_back { @pipes[step.pipe].to } else { @pipes[step.pipe].from }
+}
+
+pub fn Network.end_of(self, step: Step) -> Size {
+  if step.is_back { @pipes[step.pipe].from } else { @pipes[step.pipe].to }
+}
+
+// The junction that a route from the source has reached.
+pub fn Network.tip_of(self, route: [Step]) -> Size {
+  if route.last() is some(step) { @end_of(step) } else { @source }
+}

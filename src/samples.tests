@@ -1,5 +1,5 @@
 // Networks for the tests of other modules.
-import ./network { Network, Pipe }
+import ./network { Network, Pipe, Step }
 
 const names: List<Text> = ["S", "T", "A", "B", "C", "D", "E"]
 
@@ -18,3 +18,22 @@ pub fn Sketch.network(self) -> Network {
 
   Network { names: copy names[..count], pipes, source: 0, sink: 1 }
 }
+
+// The greediest path here is S→A→B→T, which is pipes 0, 2 and 4. It blocks both of the others.
+pub fn trap() -> Network {
+  Network {
+    names: copy names[..4],
+    pipes: [
+      Pipe { from: 0, to: 2, capacity: 3 },  // S→A
+      Pipe { from: 0, to: 3, capacity: 2 },  // S→B
+      Pipe { from: 2, to: 3, capacity: 3 },  // A→B
+      Pipe { from: 2, to: 1, capacity: 2 },  // A→T
+      Pipe { from: 3, to: 1, capacity: 3 },  // B→T
+    ],
+    source: 0,
+    sink: 1,
+  }
+}
+
+pub fn forward(pipe: Size) -> Step { Step { pipe, is_back: false } }
+pub fn back(pipe: Size) -> Step { Step { pipe, is_back: true } }
