@@ -57,9 +57,36 @@ pub fn Flow.spare(self, step: Step) -> Amount {
   if step.is_back { amount } else { @network.pipes[step.pipe].capacity - amount }
 }
 
+pub spec fn Flow.is_open(self, step: Step) -> Bool {
+  step.pipe < @network.pipes.size and @spare(step) > 0
+}
+
+// The steps that have room, which are the arrows of the spare pane.
+pub fn Flow.open_steps(self) -> List<Step> {
+  claim every step in result { @is_open(step) }
+  claim every step: Step {
+    if @is_open(step) { result.has(step) }
+  }
+
+  var steps = List<Step>()
+  for pipe in 0..@network.pipes.size {
+    invariant every step in steps { @is_open(step) }
+    invariant every step: Step {
+      if step.pipe < pipe and @is_open(step) { steps.has(step) }
+    }
+
+    forward = Step { pipe, is_back: false }
+    back = Step { pipe, is_back: true }
+    if @spare(forward) > 0 { steps.push(forward) }
+    if @spare(back) > 0 { steps.push(back) }
+  }
+
+  steps
+}
+
 // A route starts at the source, has room in every step, and visits no junction twice.
 pub spec fn Flow.is_route(self, steps: [Step]) -> Bool {
-  (every step in steps { step.pipe < @network.pipes.size and @spare(step) > 0 })
+  (every step in steps { @is_open(step) })
     and (steps.size == 0 or @network.start_of(steps[0]) == @network.source)
     and (every i in 1..steps.size { @network.start_of(steps[i]) == @network.end_of(steps[i - 1]) })
     and every last in 0..steps.size {

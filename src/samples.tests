@@ -37,3 +37,17 @@ pub fn trap() -> Network {
 
 pub fn forward(pipe: Size) -> Step { Step { pipe, is_back: false } }
 pub fn back(pipe: Size) -> Step { Step { pipe, is_back: true } }
+
+// The least capacity of any cut, found by trying every way to split the junctions in two.
+pub fn least_cut(network: Network) -> Int {
+  var capacities = List<Int>()
+  for set in 0..(1 << network.names.size) {
+    if not is_in(set, network.source) or is_in(set, network.sink) { continue }
+    leaving = network.pipes.filter(pipe => is_in(set, pipe.from) and not is_in(set, pipe.to))
+    capacities.push(leaving.sum(pipe => pipe.capacity))
+  }
+
+  capacities.min() else panic("the source alone is a cut")
+}
+
+fn is_in(set: Int, junction: Size) -> Bool { ((set >> junction) & 1) == 1 }

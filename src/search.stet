@@ -1,0 +1,191 @@
+// Finds a path that has room, or else the cut that shows why there's none.
+import ./cut { Cut, enters, is_cut_of, is_met_when_full, leaves, splits }
+import ./flow { Flow }
+import ./network { Network, Step }
+
+pub type Outlook = path(List<Step>) | cut(Cut)
+
+pub spec fn is_outlook_of(flow: Flow, outlook: Outlook) -> Bool {
+  match outlook {
+    :path(steps) => flow.is_path(steps)
+    :cut(cut) => is_cut_of(flow.network, cut) and cut.capacity == flow.total
+  }
+}
+
+// Returns a path with the fewest steps, which may go back through pipes, or a cut that's full.
+pub fn outlook(flow: Flow) -> Outlook {
+  claim is_outlook_of(flow, result)
+
+  match explore(flow, flow.open_steps()) {
+    :path(steps) => :path(steps)
+    :stopped(is_near) => {
+      prove every pipe, each_pipe in flow.network.pipes {
+        (if leaves(each_pipe, is_near) { not flow.is_open(Step { pipe, is_back: false }) })
+          and (if enters(each_pipe, is_near) { not flow.is_open(Step { pipe, is_back: true }) })
+      }
+
+      proof is_met_when_full(flow, is_near)
+      :cut(Cut.around(flow.network, is_near))
+    }
+  }
+}
+
+// `stopped` says which junctions were reached.
+type Exploration = path(List<Step>) | stopped(List<Bool>)
+
+// How a junction was first reached. The source has no step.
+type Visit { depth: Size, step: Step? }
+
+// Searches breadth first from the source, using only these steps.
+fn explore(flow: Flow, steps: [Step]) -> Exploration {
+  proved require every step in steps { flow.is_open(step) }
+  claim terminates
+  claim match result {
+    :path(path) => flow.is_path(path) and every step in path { steps.has(step) }
+    :stopped(is_reached) => splits(flow.network, is_reached) and every step in steps {
+      if is_reached[flow.network.start_of(step)] { is_reached[flow.network.end_of(step)] }
+    }
+  }
+
+  network = flow.network
+  var visits = List<Visit?>.filled(network.names.size, none), depth: Size = 0
+  visits[network.source] = Visit { depth: 0, step: none }
+  while visits[network.sink] is none {
+    decreases visits.count(visit => visit is none)
+    invariant is_tree(network, steps, visits)
+    invariant every visit in visits {
+      if visit is some(seen) { seen.depth <= depth }
+    }
+
+    invariant is_followed_below(network, steps, visits, depth)
+
+    if not visit_next_level(network, steps, edit visits, depth) {
+      return :stopped(visits.map(visit => visit is not none))
+    }
+
+    depth += 1
+  }
+
+  :path(trace_back(network, steps, visits))
+}
+
+// Visits the junctions that are one step on from those at `depth`. Returns whether there were any.
+fn visit_next_level(
+  network: Network,
+  steps: [Step],
+  edit visits: List<Visit?>,
+  depth: Size,
+) -> Bool {
+  proved require is_tree(network, steps, visits), is_followed_below(network, steps, visits, depth)
+  proved require every visit in visits {
+    if visit is some(seen) { seen.depth <= depth }
+  }
+
+  claim is_tree(network, steps, visits), is_followed_below(network, steps, visits, depth + 1)
+  claim every visit in visits {
+    if visit is some(seen) { seen.depth <= depth + 1 }
+  }
+
+  claim if result {
+    visits.count(visit => visit is none) < (old visits).count(visit => visit is none)
+  } else {
+    visits == old visits
+  }
+
+  spec before = visits
+  var has_grown = false
+  for done, step in steps {
+    invariant is_tree(network, steps, visits), is_followed_below(network, steps, visits, depth)
+    invariant is_followed_below(network, steps[..done], visits, depth + 1)
+    invariant every visit in visits {
+      if visit is some(seen) { seen.depth <= depth + 1 }
+    }
+
+    invariant if has_grown {
+      visits.count(visit => visit is none) < before.count(visit => visit is none)
+    } else {
+      visits == before
+    }
+
+    end = network.end_of(step)
+    if visits[network.start_of(step)]?.depth == depth and visits[end] is none {
+      visits[end] = Visit { depth: depth + 1, step }
+      has_grown = true
+    }
+  }
+
+  has_grown
+}
+
+// Returns the steps by which the sink was reached.
+fn trace_back(network: Network, steps: [Step], visits: [Visit?]) -> List<Step> {
+  proved require is_tree(network, steps, visits), visits[network.sink] is not none
+  claim result.size > 0 and every step in result { steps.has(step) }
+  claim network.start_of(result[0]) == network.source
+  claim network.end_of(result[result.size - 1]) == network.sink
+  claim every i in 1..result.size { network.start_of(result[i]) == network.end_of(result[i - 1]) }
+
+  // The depths rise, so no junction comes twice.
+  claim every i, step in result {
+    depth_of(visits, network.start_of(step)) == i
+      and depth_of(visits, network.end_of(step)) == i + 1
+  }
+
+  spec length = depth_of(visits, network.sink)
+  var backward = List<Step>(), junction = network.sink
+  while visits[junction]?.step is some(step) {
+    decreases depth_of(visits, junction)
+    invariant junction < visits.size and visits[junction] is not none
+    invariant depth_of(visits, junction) == length - backward.size
+    invariant every taken in backward { steps.has(taken) }
+    invariant junction
+      == if backward.last() is some(last) { network.start_of(last) } else { network.sink }
+    invariant backward.size == 0 or network.end_of(backward[0]) == network.sink
+    invariant every i in 1..backward.size {
+      network.end_of(backward[i]) == network.start_of(backward[i - 1])
+    }
+
+    invariant every i, taken in backward {
+      depth_of(visits, network.end_of(taken)) == length - i
+        and depth_of(visits, network.start_of(taken)) == length - i - 1
+    }
+
+    backward.push(step)
+    junction = network.start_of(step)
+  }
+
+  backward.reversed()
+}
+
+// This is -1 for a junction that hasn't been visited.
+spec fn depth_of(visits: [Visit?], junction: Int) -> Int {
+  if visits.get(junction) is some(some(visit)) { visit.depth } else { -1 }
+}
+
+// Each visited junction but the source was reached by one of `steps`, from the level before it.
+spec fn is_tree(network: Network, steps: [Step], visits: [Visit?]) -> Bool {
+  visits.size == network.names.size
+    and (every step in steps { step.pipe < network.pipes.size })
+    and depth_of(visits, network.source) == 0
+    and every junction, visit in visits {
+      if visit is some(seen) {
+        if seen.step is some(step) {
+          steps.has(step)
+            and network.end_of(step) == junction
+            and seen.depth > 0
+            and depth_of(visits, network.start_of(step)) == seen.depth - 1
+        } else {
+          junction == network.source
+        }
+      }
+    }
+}
+
+// Every step out of a junction that's less deep than `depth` leads to a visited one.
+spec fn is_followed_below(network: Network, steps: [Step], visits: [Visit?], depth: Int) -> Bool {
+  every step in steps {
+    if step.pipe < network.pipes.size and 0 <= depth_of(visits, network.start_of(step)) < depth {
+      depth_of(visits, network.end_of(step)) >= 0
+    }
+  }
+}

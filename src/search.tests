@@ -1,0 +1,44 @@
+import ./samples { Sketch, back, forward, least_cut, trap }
+
+// Every path that has room, found by trying every way to go on from `route`.
+fn all_paths(flow: Flow, route: [Step] = []) -> List<List<Step>> {
+  network = flow.network
+  tip = network.tip_of(route)
+  if tip == network.sink { return [copy route] }
+
+  var paths = List<List<Step>>()
+  for pipe in 0..network.pipes.size {
+    for step in [forward(pipe), back(pipe)] {
+      is_new = not route.any(earlier => network.start_of(earlier) == network.end_of(step))
+      if network.start_of(step) == tip and flow.spare(step) > 0 and is_new {
+        paths.append(all_paths(flow, route + [step]))
+      }
+    }
+  }
+
+  paths
+}
+
+test "the search goes back through a pipe when it has to, and then finds the cut" {
+  var flow = Flow.new(trap())
+  _ = flow.push([forward(0), forward(2), forward(4)])
+  expect outlook(flow) == :path([forward(1), back(2), forward(3)])
+
+  _ = flow.push([forward(1), back(2), forward(3)])
+  expect outlook(flow)
+    == :cut(Cut { is_near: [true, false, false, false], pipes: [0, 1], capacity: 5 })
+}
+
+test "after any pushes, the path that's found is a shortest one" (sketch: Sketch, picks: List<u8>) {
+  var flow = Flow.new(sketch.network())
+  for pick in picks.first_items(8) {
+    paths = all_paths(flow)
+    :path(found) = outlook(flow) else {
+      expect paths.is_empty() and flow.total == least_cut(flow.network)
+      return
+    }
+
+    expect paths.has(found) and paths.all(path => path.size >= found.size)
+    _ = flow.push(paths[Int(pick) % paths.size])
+  }
+}
