@@ -30,6 +30,30 @@ pub fn outlook(flow: Flow) -> Outlook {
   }
 }
 
+// Returns the widest path that only follows pipes forward. It never takes anything back, so it can
+// be none while the flow could still grow.
+pub fn greedy_path(flow: Flow) -> List<Step>? {
+  claim if result is some(path) {
+    flow.is_path(path) and every step in path { not step.is_back }
+  }
+
+  // The widest path is exactly as wide as one of the steps, so a binary search of those finds it.
+  forward = flow.open_steps().filter(step => not step.is_back)
+  widths = forward.map(step => flow.spare(step)).sorted()
+  passable = widths.partition_point(width => path_as_wide_as(flow, forward, width) is not none)
+  path_as_wide_as(flow, forward, try widths.get(passable - 1))
+}
+
+fn path_as_wide_as(flow: Flow, steps: [Step], width: Int) -> List<Step>? {
+  proved require every step in steps { flow.is_open(step) }
+  claim if result is some(path) {
+    flow.is_path(path) and every step in path { steps.has(step) }
+  }
+
+  :path(path) = explore(flow, steps.filter(step => flow.spare(step) >= width)) else return none
+  path
+}
+
 // `stopped` says which junctions were reached.
 type Exploration = path(List<Step>) | stopped(List<Bool>)
 

@@ -42,3 +42,27 @@ test "after any pushes, the path that's found is a shortest one" (sketch: Sketch
     _ = flow.push(paths[Int(pick) % paths.size])
   }
 }
+
+test "greed takes the widest path, and is then stuck short of the answer" {
+  var flow = Flow.new(trap())
+  expect greedy_path(flow) == [forward(0), forward(2), forward(4)]
+
+  _ = flow.push([forward(0), forward(2), forward(4)])
+  expect greedy_path(flow) is none and flow.total < least_cut(flow.network)
+}
+
+test "after any pushes, the greedy path is a widest forward one" (sketch: Sketch, picks: List<u8>) {
+  var flow = Flow.new(sketch.network())
+  for pick in picks.first_items(8) {
+    paths = all_paths(flow)
+    forward_paths = paths.filter(path => path.all(step => not step.is_back))
+    found = greedy_path(flow) else {
+      expect forward_paths.is_empty()
+      return
+    }
+
+    expect forward_paths.has(found)
+    expect forward_paths.all(path => flow.bottleneck(path) <= flow.bottleneck(found))
+    _ = flow.push(paths[Int(pick) % paths.size])
+  }
+}
