@@ -1,0 +1,112 @@
+// One run through a network: the pushes so far, the route that's being chosen, and whether it's
+// over.
+import ./cut { Cut, is_cut_of, limits_every_flow }
+import ./flow { Flow }
+import ./network { Amount, Network, Step }
+import ./search { Outlook, is_outlook_of }
+
+pub data Push { path: List<Step>, amount: Amount, before: Flow }
+
+pub fn Push.takes_back(self) -> Bool { @path.any(step => step.is_back) }
+
+pub type Run {
+  pub readonly flow: Flow,
+  pub readonly outlook: Outlook,
+  pub readonly route: List<Step> = [],
+  // These are Frozen because the whole state is copied at every key.
+  pub readonly pushes: List<Frozen<Push>> = [],
+}
+  // There's either a path to push along, or a cut whose capacity equals the flow.
+  claim is_outlook_of(@flow, @outlook)
+  claim @flow.is_route(@route)
+  claim every push in @pushes { push.before.network == @flow.network }
+  claim every method { @flow.network == old @flow.network }
+
+pub fn Run.new(take network: Network) -> Run {
+  claim result.flow.network == network and result.flow.total == 0
+
+  flow = Flow.new(network)
+  Run { outlook: search.outlook(flow), flow }
+}
+
+// The cut that ended the run, or none while it goes on.
+pub fn Run.final_cut(self) -> read Cut? {
+  claim match result {
+    some(cut) => is_cut_of(@flow.network, cut) and cut.capacity == @flow.total
+    none => @outlook is :path(path) and @flow.is_path(path)
+  }
+
+  if @outlook is :cut(cut) { cut } else { none }
+}
+
+// Nobody is told that the run is over while some other flow would carry more.
+pub proof fn nothing_beats_a_finished_run(run: Run, other: Flow) {
+  require other.network == run.flow.network
+  claim if run.final_cut() is not none { other.total <= run.flow.total }
+
+  if run.outlook is :cut(cut) { limits_every_flow(other, cut.is_near) }
+}
+
+pub fn Run.is_at_sink(self) -> Bool { @flow.network.tip_of(@route) == @flow.network.sink }
+
+// The steps that could come next in the route.
+pub fn Run.choices(self) -> List<Step> { @flow.open_steps().filter(step => @can_take(step)) }
+
+fn Run.can_take(self, step: Step) -> Bool {
+  network = @flow.network
+  @flow.spare(step) > 0
+    and not @is_at_sink()
+    and network.start_of(step) == network.tip_of(@route)
+    and @route.all(earlier => network.start_of(earlier) != network.end_of(step))
+}
+
+pub fn Run.extend_route(edit self, step: Step) {
+  require @can_take(step)
+
+  @route.push(step)
+}
+
+pub fn Run.shorten_route(edit self) { _ = @route.pop() }
+
+pub fn Run.clear_route(edit self) { @route.clear() }
+
+// Makes the route a shortest path. It does nothing once the run is over.
+pub fn Run.find_shortest(edit self) {
+  claim if @final_cut() is none { @is_at_sink() }
+
+  if @outlook is :path(path) { @route = path }
+}
+
+// Makes the route the greediest path, and returns false if there's none.
+pub fn Run.find_greediest(edit self) -> Bool {
+  claim if result { @is_at_sink() }
+
+  @route = search.greedy_path(@flow) else return false
+  true
+}
+
+// Pushes all that the route has room for.
+pub fn Run.push(edit self) {
+  require @is_at_sink()
+  claim @flow.total > old @flow.total
+  claim @pushes.last() is some(last)
+    and last.before == old @flow
+    and last.path == old @route
+    and last.amount == @flow.total - old @flow.total
+
+  before = @flow
+  path = replace(edit @route, [])
+  amount = @flow.push(path)
+  @pushes.push(Frozen.of(Push { path, amount, before }))
+  @outlook = search.outlook(@flow)
+}
+
+// Goes back to how things were before the last push, if there was one.
+pub fn Run.undo(edit self) {
+  claim @flow == if (old @pushes).last() is some(last) { last.before } else { old @flow }
+
+  last = @pushes.pop() else return
+  @flow = last.before
+  @route.clear()
+  @outlook = search.outlook(@flow)
+}

@@ -1,0 +1,82 @@
+import ./samples { Sketch, back, forward, least_cut, trap }
+
+test "a route is chosen a step at a time, and can't revisit a junction or go past the sink" {
+  var run = Run.new(trap())
+  expect run.choices() == [forward(0), forward(1)]
+  run.extend_route(forward(0))
+  run.extend_route(forward(3))
+  expect run.is_at_sink() and run.choices().is_empty()
+  run.push()
+
+  // S→A now has flow to send back, but the route has already been to S.
+  run.extend_route(forward(0))
+  expect run.choices() == [forward(2)]
+  run.shorten_route()
+  expect run.route.is_empty()
+}
+
+test "the run isn't over when greed is stuck, but is after flow has been taken back" {
+  var run = Run.new(trap())
+  expect run.find_greediest()
+  run.push()
+  expect not run.find_greediest() and run.final_cut() is none
+
+  run.extend_route(forward(1))
+  expect run.choices() == [back(2)]
+  run.find_shortest()
+  run.push()
+  expect run.pushes.map(push => (push.amount, push.takes_back())) == [(3, false), (2, true)]
+  expect run.final_cut()?.capacity == 5
+}
+
+test "undo reopens a finished run, and does nothing at the start" {
+  var run = Run.new(trap())
+  while run.final_cut() is none {
+    run.find_shortest()
+    run.push()
+  }
+
+  run.undo()
+  expect run.final_cut() is none
+  for _ in 0..5 { run.undo() }
+  expect run == Run.new(trap())
+}
+
+test "a network with no way through is finished from the start" {
+  run = Run.new(Network { ..trap(), pipes: [] })
+  expect run.final_cut()?.capacity == 0
+}
+
+type Move = extend(u8) | shorten | greedy | undo
+
+test "whatever a student does, the run can end, at the least cut" (
+  sketch: Sketch,
+  moves: List<Move>,
+) {
+  var run = Run.new(sketch.network())
+  for move in moves {
+    choices = run.choices()
+    match move {
+      :extend(pick) => if choices.size > 0 { run.extend_route(choices[Int(pick) % choices.size]) }
+      :shorten => run.shorten_route()
+      :greedy => _ = run.find_greediest()
+      :undo => run.undo()
+    }
+
+    if run.is_at_sink() { run.push() }
+  }
+
+  // Whatever the search finds, a student could have chosen.
+  while (copy run.outlook) is :path(path) {
+    run.clear_route()
+    for step in path {
+      expect run.choices().has(step)
+      run.extend_route(step)
+    }
+
+    run.push()
+  }
+
+  expect run.flow.total == least_cut(run.flow.network)
+  expect run.pushes.sum(push => push.amount) == run.flow.total
+}
