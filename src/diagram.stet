@@ -1,0 +1,183 @@
+// Draws a run as a picture, in either of its two panes. Each thing that's told by a color is also
+// told by its characters, for terminals and readers that don't have colors.
+import extra/tui { Frame, Style }
+import ./layout { Bar, Layout }
+import ./network { Network, Step }
+import ./run { Run }
+
+pub type Pane = flow | spare
+
+// The sizes of a picture's parts, in cells. `gap` is the room between two columns of bars, and
+// `pitch` is the number of rows from one lane to the next.
+pub data Scale { bar_width: Int, gap: Int, pitch: Int }
+
+// The smallest scale that has room for every name and number.
+pub fn Scale.tightest(network: Network) -> Scale {
+  name_width = network.names.map(name => tui.display_width(name)).max() else 0
+  digits = network.pipes.map(pipe => "{pipe.capacity}".size).max() else 0
+
+  // A gap has to hold "◀ 12 ╌─ 16 ▶" or " 12/16 +12 ▶".
+  Scale { bar_width: name_width + 2, gap: max(2 * digits + 8, 3 * digits + 6), pitch: 1 }
+}
+
+// The largest scale that fits in a pane, within reason, or the tightest if none does.
+pub fn Scale.fitting(network: Network, layout: Layout, columns: Int, rows: Int) -> Scale {
+  tightest = Scale.tightest(network)
+  extra_gap = (columns - 2 - tightest.width(layout)) / max(layout.column_count - 1, 1)
+  spaced = Scale { ..tightest, gap: tightest.gap + extra_gap.clamp(0, 12), pitch: 2 }
+  if spaced.height(layout) <= rows { spaced } else { Scale { ..spaced, pitch: 1 } }
+}
+
+pub fn Scale.width(self, layout: Layout) -> Int { @left_of(layout.column_count) - @gap }
+pub fn Scale.height(self, layout: Layout) -> Int { (layout.lane_count - 1) * @pitch + 1 }
+fn Scale.left_of(self, column: Int) -> Int { column * (@bar_width + @gap) }
+
+// `origin` is where the picture's top left cell is in the pane.
+pub data Picture { run: read Run, layout: read Layout, scale: Scale, origin: (Int, Int) }
+
+// One direction of a pipe. Its label is written just behind its head.
+type Arrow { step: Step, line: Str, label: Text, style: Style, has_head: Bool = true }
+
+pub fn Picture.draw(self, edit frame: Frame, pane: Pane) {
+  shown_pipes = List
+    .filled_by(@layout.lanes.size, pipe => Size(pipe))
+    .filter(pipe => 0 <= @row_of(@layout.lanes[pipe]) < frame.rows)
+  for pipe in shown_pipes {
+    arrows: List<Arrow> = match pane {
+      :flow => [@flow_arrow(pipe)]
+      :spare => @spare_arrows(pipe)
+    }
+
+    for arrow in arrows { @draw_arrow(edit frame, arrow, is_half: arrows.size > 1) }
+  }
+
+  for junction, bar in @layout.bars { @draw_bar(edit frame, junction, bar, shown_pipes) }
+}
+
+fn Picture.row_of(self, lane: Int) -> Int { @origin.1 + lane * @scale.pitch }
+fn Picture.left_of(self, column: Int) -> Int { @origin.0 + @scale.left_of(column) }
+
+const cut_style = Style { color: :red, bold: true }
+const back_style = Style { color: :magenta, bold: true }
+
+fn Picture.is_in_cut(self, pipe: Size) -> Bool {
+  @run.final_cut() is some(cut) and cut.pipes.has(pipe)
+}
+
+fn Picture.flow_arrow(self, pipe: Size) -> Arrow {
+  amount = @run.flow.amounts[pipe]
+  capacity = @run.flow.network.pipes[pipe].capacity
+  change = if @run.pushes.last() is some(push) { amount - push.before.amounts[pipe] } else { 0 }
+  label = "{amount}/{capacity}"
+    + if change > 0 { " +{change}" } else if change < 0 { " {change}" } else { "" }
+
+  line = if @is_in_cut(pipe) { "═" } else if amount > 0 { "━" } else { "─" }
+  style = if @is_in_cut(pipe) {
+    cut_style
+  } else if change < 0 {
+    back_style
+  } else if amount > 0 {
+    Style { color: :cyan, bold: change > 0 }
+  } else {
+    Style { dim: true }
+  }
+
+  Arrow { step: Step { pipe, is_back: false }, line, label, style }
+}
+
+// There's an arrow for each direction that has room.
+fn Picture.spare_arrows(self, pipe: Size) -> List<Arrow> {
+  steps = [Step { pipe, is_back: false }, Step { pipe, is_back: true }]
+  arrows = steps.filter(step => @run.flow.spare(step) > 0).map(step => @spare_arrow(step))
+  if not arrows.is_empty() { return arrows }
+
+  // The pipe's capacity is 0.
+  [Arrow { ..@spare_arrow(steps[0]), line: "·", has_head: false }]
+}
+
+fn Picture.spare_arrow(self, step: Step) -> Arrow {
+  style = if @is_in_cut(step.pipe) {
+    cut_style
+  } else if step.is_back {
+    back_style
+  } else {
+    Style {}
+  }
+
+  Arrow {
+    step,
+    line: if step.is_back { "╌" } else { "─" },
+    label: "{@run.flow.spare(step)}",
+    style,
+  }
+}
+
+// An arrow that `is_half` takes only the half of the pipe that's nearer its head.
+fn Picture.draw_arrow(self, edit frame: Frame, arrow: Arrow, is_half: Bool) {
+  network = @run.flow.network
+  row = @row_of(@layout.lanes[arrow.step.pipe])
+  (left_column, right_column) = @layout.ends(network, arrow.step.pipe)
+  points_right = @layout.bars[network.end_of(arrow.step)].column == right_column
+  var start = @left_of(left_column) + @scale.bar_width, end = @left_of(right_column)
+  if is_half {
+    if points_right { start = (start + end) / 2 } else { end = (start + end) / 2 }
+  }
+
+  for column in max(start, 0)..min(end, frame.columns) {
+    frame.put(column, row, arrow.line, arrow.style)
+  }
+
+  // The label stays in the last gap, where no bar can be in its way.
+  label = " {arrow.label} "
+  room = min(end - start, if is_half { @scale.gap / 2 } else { @scale.gap })
+  inset = 1 + (room - 1 - label.size) / 2
+  frame.put(
+    if points_right { end - inset - label.size } else { start + inset },
+    row,
+    label,
+    arrow.style,
+  )
+  if arrow.has_head {
+    frame.put(
+      if points_right { end - 1 } else { start },
+      row,
+      if points_right { "▶" } else { "◀" },
+      arrow.style,
+    )
+  }
+}
+
+fn Picture.draw_bar(self, edit frame: Frame, junction: Size, bar: Bar, shown_pipes: [Size]) {
+  left = @left_of(bar.column)
+  width = @scale.bar_width
+  if left + width <= 0 or left >= frame.columns { return }
+
+  (fill, style) = @bar_look(junction)
+  var solid_rows = List<Int>()
+  for row in max(@row_of(bar.top), 0)..min(@row_of(bar.bottom) + 1, frame.rows) {
+    if shown_pipes.any(pipe => @passes(pipe, bar.column, row)) {
+      // The bar narrows, so that the pipe is seen to go straight on.
+      frame.put(left + width / 2, row, "│", style)
+    } else {
+      frame.put(left, row, fill.repeat(width), style)
+      solid_rows.push(row)
+    }
+  }
+
+  name_row = solid_rows.get((solid_rows.size - 1) / 2) else return
+  name = @run.flow.network.names[junction]
+  plate = Style { ..style, reverse: true, bold: true }
+  frame.put(left, name_row, " ".repeat(width), plate)
+  frame.put(left + (width - tui.display_width(name)) / 2, name_row, name, plate)
+}
+
+fn Picture.passes(self, pipe: Size, column: Size, row: Int) -> Bool {
+  (left, right) = @layout.ends(@run.flow.network, pipe)
+  @row_of(@layout.lanes[pipe]) == row and left < column < right
+}
+
+// At the end, the junctions show which side of the cut they're on.
+fn Picture.bar_look(self, junction: Size) -> (Str, Style) {
+  cut = @run.final_cut() else return ("█", Style {})
+  if cut.is_near[junction] { ("█", Style { color: :green }) } else { ("▒", Style {}) }
+}
