@@ -32,8 +32,13 @@ pub fn Scale.width(self, layout: Layout) -> Int { @left_of(layout.column_count) 
 pub fn Scale.height(self, layout: Layout) -> Int { (layout.lane_count - 1) * @pitch + 1 }
 fn Scale.left_of(self, column: Int) -> Int { column * (@bar_width + @gap) }
 
-// `origin` is where the picture's top left cell is in the pane.
-pub data Picture { run: read Run, layout: read Layout, scale: Scale, origin: (Int, Int) }
+pub data Picture {
+  run: read Run,
+  layout: read Layout,
+  scale: Scale,
+  origin: (Int, Int),    // where the picture's top left cell is in the pane
+  chosen: Step? = none,  // the step that the student is about to take
+}
 
 // One direction of a pipe. Its label is written just behind its head.
 type Arrow { step: Step, line: Str, label: Text, style: Style, has_head: Bool = true }
@@ -58,6 +63,7 @@ fn Picture.row_of(self, lane: Int) -> Int { @origin.1 + lane * @scale.pitch }
 fn Picture.left_of(self, column: Int) -> Int { @origin.0 + @scale.left_of(column) }
 
 const cut_style = Style { color: :red, bold: true }
+const route_style = Style { color: :yellow, bold: true }
 const back_style = Style { color: :magenta, bold: true }
 
 fn Picture.is_in_cut(self, pipe: Size) -> Bool {
@@ -74,6 +80,8 @@ fn Picture.flow_arrow(self, pipe: Size) -> Arrow {
   line = if @is_in_cut(pipe) { "═" } else if amount > 0 { "━" } else { "─" }
   style = if @is_in_cut(pipe) {
     cut_style
+  } else if @run.route.any(step => step.pipe == pipe) {
+    route_style
   } else if change < 0 {
     back_style
   } else if amount > 0 {
@@ -96,8 +104,11 @@ fn Picture.spare_arrows(self, pipe: Size) -> List<Arrow> {
 }
 
 fn Picture.spare_arrow(self, step: Step) -> Arrow {
+  is_on_route = @run.route.has(step)
   style = if @is_in_cut(step.pipe) {
     cut_style
+  } else if is_on_route {
+    route_style
   } else if step.is_back {
     back_style
   } else {
@@ -106,10 +117,17 @@ fn Picture.spare_arrow(self, step: Step) -> Arrow {
 
   Arrow {
     step,
-    line: if step.is_back { "╌" } else { "─" },
+    line: spare_line(step.is_back, is_on_route),
     label: "{@run.flow.spare(step)}",
-    style,
+    style: if @chosen == step { Style { color: :yellow, reverse: true } } else { style },
   }
+}
+
+table spare_line(is_back: Bool, is_on_route: Bool) -> Str {
+  false | false => "─"
+  false | true  => "━"
+  true  | false => "╌"
+  true  | true  => "╍"
 }
 
 // An arrow that `is_half` takes only the half of the pipe that's nearer its head.
@@ -176,8 +194,12 @@ fn Picture.passes(self, pipe: Size, column: Size, row: Int) -> Bool {
   @row_of(@layout.lanes[pipe]) == row and left < column < right
 }
 
-// At the end, the junctions show which side of the cut they're on.
+// The junctions show how far the route has come, and at the end, which side of the cut they're on.
 fn Picture.bar_look(self, junction: Size) -> (Str, Style) {
-  cut = @run.final_cut() else return ("█", Style {})
+  network = @run.flow.network
+  is_on_route =
+    junction == network.source or @run.route.any(step => network.end_of(step) == junction)
+  cut = @run.final_cut()
+    else return ("█", if is_on_route { Style { color: :yellow } } else { Style {} })
   if cut.is_near[junction] { ("█", Style { color: :green }) } else { ("▒", Style {}) }
 }

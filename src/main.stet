@@ -7,6 +7,7 @@ import screen_io { ScreenIo }
 import system
 import terminal
 import extra/term_ui as ui
+import ./board { Board }
 import ./lesson { Lesson }
 import ./view
 
@@ -33,11 +34,11 @@ fn load(path: Path) -> Lesson {
 }
 
 // Takes over the terminal, runs the view until it ends, and then puts the terminal back.
-fn run_on_screen(edit state: Lesson) -> ui.Ending {
+fn run_on_screen(edit state: Board) -> ui.Ending {
   options = ui.Options { uses_mouse: false }
   (ending, received) = terminal.full_screen(time_to_stop, screen => with ScreenIo = screen.io() {
     ui.run(edit state, options, (edit draft, edit provider) => with ui.View = edit provider {
-      view.show(draft)
+      view.show(edit draft)
     })
   })
 
@@ -48,7 +49,8 @@ fn run_on_screen(edit state: Lesson) -> ui.Ending {
 
 fn main() -> u8 {
   options = cli.read<Options>("flow") catch e { return cli.report(e) }
-  var state = load(options.file.path()) catch e { return io.report(1, "flow: {e.message}") }
+  loaded = load(options.file.path()) catch e { return io.report(1, "flow: {e.message}") }
+  var state = Board.new(loaded)
   ending = run_on_screen(edit state) catch e {
     return io.report(1, "flow: can't use the terminal: {e}")
   }

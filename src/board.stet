@@ -1,0 +1,69 @@
+// One lesson as the class is working on it, and what each command does to it.
+import ./layout { Layout }
+import ./lesson { Lesson }
+import ./network { Step }
+import ./run { Run }
+
+pub type Command =
+  | previous_choice
+  | next_choice
+  | follow  // add the chosen step to the route
+  | step_back
+  | clear_route
+  | confirm  // follow, or push if the route has reached the sink
+  | greediest
+  | shortest
+  | undo
+  | restart
+
+pub type Board {
+  pub readonly title: Text,
+  pub readonly note: Text,
+  pub readonly layout: Frozen<Layout>,
+  pub readonly run: Run,
+  choice: Size = 0,  // a position in `choices()`
+}
+
+pub fn Board.new(take lesson: Lesson) -> Board {
+  layout = Frozen.of(Layout.of(lesson.network))
+  Board { title: lesson.title, note: lesson.note, layout, run: Run.new(lesson.network) }
+}
+
+// The steps that could come next, in the order that they're drawn from top to bottom.
+pub fn Board.choices(self) -> List<Step> {
+  @run.choices().sorted_by(step => @layout.lanes[step.pipe])
+}
+
+// This is none at the sink, at a dead end, and once the run is over.
+pub fn Board.chosen(self) -> Step? {
+  if @run.final_cut() is none { @choices().get(@choice) } else { none }
+}
+
+pub fn Board.apply(edit self, command: Command) {
+  match command {
+    :previous_choice => return @move_choice(-1)
+    :next_choice => return @move_choice(1)
+    :step_back => return @step_back()
+    :confirm if @run.is_at_sink() => @run.push()
+    :follow | :confirm => @run.extend_route(@chosen() else return)
+    :clear_route => @run.clear_route()
+    :greediest => if not @run.find_greediest() { return }
+    :shortest => @run.find_shortest()
+    :undo => @run.undo()
+    :restart => @run = Run.new(@run.flow.network)
+  }
+
+  @choice = 0
+}
+
+fn Board.move_choice(edit self, by: Int) {
+  count = @choices().size
+  if count > 0 { @choice = (@choice + by).floor_mod(count) }
+}
+
+// The step that's removed becomes the chosen one, so that going forward again retraces it.
+fn Board.step_back(edit self) {
+  last = @run.route.last() else return
+  @run.shorten_route()
+  @choice = @choices().find(last) else panic("a route's step wasn't one of the choices")
+}

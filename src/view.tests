@@ -1,0 +1,70 @@
+// A Session runs the view with no terminal.
+import ./lesson { Lesson }
+import ./network { Network }
+import ./samples { back, forward, trap }
+
+const up = "\x1b[A"
+const down = "\x1b[B"
+const right = "\x1b[C"
+const left = "\x1b[D"
+const escape = "\x1b"
+
+type Class { board: Board, session: ui.Session }
+
+fn Class.new(take network: Network, size: (Int, Int) = (80, 24)) -> Class {
+  board = Board.new(Lesson { title: "Test", note: "Read this.", network })
+  Class { board, session: ui.Session.new(size) }
+}
+
+fn Class.press(edit self, keys: Str) -> tui.Frame {
+  @session.send_keys(keys)
+  @session.render((edit provider) => with ui.View = edit provider { show(edit @board) })
+}
+
+fn after(keys: Str) -> Board {
+  var class = Class.new(trap())
+  _ = class.press(keys)
+  class.board
+}
+
+test "Up and Down go through the choices as they're drawn, and wrap around" {
+  expect after("").chosen() == forward(0)
+  expect after(down).chosen() == forward(1) and after(up).chosen() == forward(1)
+  expect after(down + down).chosen() == forward(0)
+  expect after(right).choices() == [forward(3), forward(2)]
+}
+
+test "Right follows the chosen step, Left retraces it, and Esc starts again" {
+  expect after(right + down + right).run.route == [forward(0), forward(2)]
+  expect after(right + down + right + left).chosen() == forward(2)
+  expect after(right + down + right + escape).run.route.is_empty()
+  expect after(left).run == after("").run
+}
+
+test "only Enter or Space pushes, and only at the sink" {
+  expect after(right.repeat(5)).run.flow.total == 0
+  expect after("\r\r").run.flow.total == 0
+  expect after("\r\r" + each("\r", " ")).run.flow.total == 2
+}
+
+test "a student can take back what greed chose" {
+  var class = Class.new(trap())
+  expect class.press("g\r").text().contains("Flow from S to T: 3")
+  expect class.press("\r\r\r").text().contains("╍╍ 3 ╍╍")
+  expect class.board.run.route == [forward(1), back(2), forward(3)]
+  expect class.press("\r").text().contains("Flow from S to T: 5")
+}
+
+test "the chosen step is highlighted" {
+  var class = Class.new(trap())
+  expect ui.highlighted_text(class.press(down)).contains("── 2 ──")
+}
+
+test "nothing can be pushed once the run is over" {
+  expect after("g\rf\r" + "g\rf\r\r\r" + right).run == after("g\rf\r").run
+}
+
+test "u undoes a push, and r undoes them all" {
+  expect after("g\rf\ru").run == after("g\r").run
+  expect after("g\rf\rr").run == after("").run
+}
