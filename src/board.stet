@@ -3,6 +3,7 @@ import ./layout { Layout }
 import ./lesson { Lesson }
 import ./network { Step }
 import ./run { Run }
+import ./search
 
 pub type Command =
   | previous_choice
@@ -21,7 +22,9 @@ pub type Board {
   pub readonly note: Text,
   pub readonly layout: Frozen<Layout>,
   pub readonly run: Run,
-  choice: Size = 0,  // a position in `choices()`
+  pub readonly choice: Size = 0,  // a position in `choices()`
+  // Whether every path that's left takes something back. No path does before the first push.
+  pub readonly is_greed_stuck: Bool = false,
 }
 
 pub fn Board.new(take lesson: Lesson) -> Board {
@@ -54,6 +57,7 @@ pub fn Board.apply(edit self, command: Command) {
   }
 
   @choice = 0
+  @is_greed_stuck = @run.final_cut() is none and not search.has_forward_path(@run.flow)
 }
 
 fn Board.move_choice(edit self, by: Int) {

@@ -55,3 +55,10 @@ test "a missing file is reported" {
   Fs.files.clear()
   expect main() == 1 and Log.lines == ["flow: mill.txt: no such file or folder"]
 }
+
+test "with no file, the built-in lessons are shown" {
+  run_as_written()
+  Env.arguments = []
+  Stdin.after(1s, "q")
+  expect main() == 0 and Stdout.out.contains("The greedy trap")
+}

@@ -44,6 +44,10 @@ pub fn greedy_path(flow: Flow) -> List<Step>? {
   path_as_wide_as(flow, forward, try widths.get(passable - 1))
 }
 
+pub fn has_forward_path(flow: Flow) -> Bool {
+  explore(flow, flow.open_steps().filter(step => not step.is_back)) is :path(_)
+}
+
 fn path_as_wide_as(flow: Flow, steps: [Step], width: Int) -> List<Step>? {
   proved require every step in steps { flow.is_open(step) }
   claim if result is some(path) {

@@ -56,6 +56,7 @@ test "after any pushes, the greedy path is a widest forward one" (sketch: Sketch
   for pick in picks.first_items(8) {
     paths = all_paths(flow)
     forward_paths = paths.filter(path => path.all(step => not step.is_back))
+    expect has_forward_path(flow) == not forward_paths.is_empty()
     found = greedy_path(flow) else {
       expect forward_paths.is_empty()
       return

@@ -1,4 +1,5 @@
 // A Session runs the view with no terminal.
+import ./app { built_in_lessons }
 import ./lesson { Lesson }
 import ./network { Network }
 import ./samples { back, forward, trap }
@@ -9,22 +10,22 @@ const right = "\x1b[C"
 const left = "\x1b[D"
 const escape = "\x1b"
 
-type Class { board: Board, session: ui.Session }
+type Class { app: App, session: ui.Session }
 
 fn Class.new(take network: Network, size: (Int, Int) = (80, 24)) -> Class {
-  board = Board.new(Lesson { title: "Test", note: "Read this.", network })
-  Class { board, session: ui.Session.new(size) }
+  lesson = Lesson { title: "Test", note: "Read this.", network }
+  Class { app: App.new([lesson]), session: ui.Session.new(size) }
 }
 
 fn Class.press(edit self, keys: Str) -> tui.Frame {
   @session.send_keys(keys)
-  @session.render((edit provider) => with ui.View = edit provider { show(edit @board) })
+  @session.render((edit provider) => with ui.View = edit provider { show(edit @app) })
 }
 
 fn after(keys: Str) -> Board {
   var class = Class.new(trap())
   _ = class.press(keys)
-  class.board
+  class.app.board()
 }
 
 test "Up and Down go through the choices as they're drawn, and wrap around" {
@@ -51,7 +52,7 @@ test "a student can take back what greed chose" {
   var class = Class.new(trap())
   expect class.press("g\r").text().contains("Flow from S to T: 3")
   expect class.press("\r\r\r").text().contains("╍╍ 3 ╍╍")
-  expect class.board.run.route == [forward(1), back(2), forward(3)]
+  expect class.app.board().run.route == [forward(1), back(2), forward(3)]
   expect class.press("\r").text().contains("Flow from S to T: 5")
 }
 
@@ -67,4 +68,19 @@ test "nothing can be pushed once the run is over" {
 test "u undoes a push, and r undoes them all" {
   expect after("g\rf\ru").run == after("g\r").run
   expect after("g\rf\rr").run == after("").run
+}
+
+test "the note and the pushes are listed" {
+  var class = Class.new(trap())
+  expect class.press("").text().contains("Read this.")
+  screen = class.press("g\rf\r").text()
+  expect screen.contains("1. +3 along S → A → B → T")
+  expect screen.contains("2. +2 along S → B ⇢ A → T, taking 2 back from A→B")
+}
+
+test "n and p go through the lessons, and each keeps its run" {
+  var class = Class { app: App.new(built_in_lessons()), session: ui.Session.new((80, 24)) }
+  expect class.press("g\rn").text().contains("2/4  The bottleneck in the middle")
+  expect class.press("pp").text().contains("4/4  The waterworks")
+  expect class.press("n").text().contains("Flow from S to T: 3")
 }

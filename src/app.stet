@@ -1,0 +1,25 @@
+// The lessons that are loaded. Each keeps its own run while another is shown.
+import ./board { Board }
+import ./lesson { Lesson }
+
+const lesson_files = embed "../lessons/"
+
+pub fn built_in_lessons() -> List<Lesson> {
+  lesson_files.map(((name, bytes)) => {
+    text = bytes.utf8() else panic("a built-in lesson isn't UTF-8")
+    lesson.parse(text, name) catch _ { panic("a built-in lesson has a mistake") }
+  })
+}
+
+pub type App { pub readonly boards: List<Board>, pub readonly current: Size = 0 }
+  claim @current < @boards.size
+
+pub fn App.new(lessons: [Lesson]) -> App {
+  require not lessons.is_empty()
+
+  App { boards: lessons.map(each_lesson => Board.new(each_lesson)) }
+}
+
+pub fn App.board(self) -> edit Board { @boards[@current] }
+
+pub fn App.turn_page(edit self, by: Int) { @current = (@current + by).floor_mod(@boards.size) }
