@@ -25,6 +25,9 @@ pub type Board {
   pub readonly choice: Size = 0,  // a position in `choices()`
   // Whether every path that's left takes something back. No path does before the first push.
   pub readonly is_greed_stuck: Bool = false,
+  // The cell of the picture that the user has scrolled to. It's none while the panes follow the
+  // run.
+  pub scrolled_to: (Int, Int)? = none,
 }
 
 pub fn Board.new(take lesson: Lesson) -> Board {
@@ -42,7 +45,14 @@ pub fn Board.chosen(self) -> Step? {
   if @run.final_cut() is none { @choices().get(@choice) } else { none }
 }
 
+// The step that matters most at the moment, which the panes keep in sight.
+pub fn Board.step_of_interest(self) -> Step? {
+  cut = @run.final_cut() else return @chosen() else @run.route.last()
+  Step { pipe: try cut.pipes.first(), is_back: false }
+}
+
 pub fn Board.apply(edit self, command: Command) {
+  @scrolled_to = none
   match command {
     :previous_choice => return @move_choice(-1)
     :next_choice => return @move_choice(1)

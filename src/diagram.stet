@@ -32,6 +32,14 @@ pub fn Scale.width(self, layout: Layout) -> Int { @left_of(layout.column_count) 
 pub fn Scale.height(self, layout: Layout) -> Int { (layout.lane_count - 1) * @pitch + 1 }
 fn Scale.left_of(self, column: Int) -> Int { column * (@bar_width + @gap) }
 
+// The middle of the gap that holds a step's arrowhead and label.
+pub fn Scale.cell_of(self, network: Network, layout: Layout, step: Step) -> (Int, Int) {
+  head = layout.bars[network.end_of(step)].column
+  is_rightward = layout.bars[network.start_of(step)].column < head
+  gap_end = @left_of(if is_rightward { head } else { head + 1 })
+  (gap_end - @gap / 2, layout.lanes[step.pipe] * @pitch)
+}
+
 pub data Picture {
   run: read Run,
   layout: read Layout,
@@ -177,7 +185,7 @@ fn Picture.draw_bar(self, edit frame: Frame, junction: Size, bar: Bar, shown_pip
       // The bar narrows, so that the pipe is seen to go straight on.
       frame.put(left + width / 2, row, "│", style)
     } else {
-      frame.put(left, row, fill.repeat(width), style)
+      frame.put(left, row, (@short_end(bar, row) else fill).repeat(width), style)
       solid_rows.push(row)
     }
   }
@@ -187,6 +195,14 @@ fn Picture.draw_bar(self, edit frame: Frame, junction: Size, bar: Bar, shown_pip
   plate = Style { ..style, reverse: true, bold: true }
   frame.put(left, name_row, " ".repeat(width), plate)
   frame.put(left + (width - tui.display_width(name)) / 2, name_row, name, plate)
+}
+
+// A bar ends half a row early where it would otherwise run into the next one in its column.
+fn Picture.short_end(self, bar: Bar, row: Int) -> Str? {
+  if @scale.pitch > 1 { return none }
+  if row == @row_of(bar.top) and @layout.has_bar_at(bar.column, bar.top - 1) { return "▄" }
+  if row == @row_of(bar.bottom) and @layout.has_bar_at(bar.column, bar.bottom + 1) { return "▀" }
+  none
 }
 
 fn Picture.passes(self, pipe: Size, column: Size, row: Int) -> Bool {

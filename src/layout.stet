@@ -114,13 +114,13 @@ fn stack_pipes(network: Network, orders: Orders) -> List<Size> {
   lanes
 }
 
-// Gives each bar the first column after the earlier bars that it would overlap or touch, and
-// returns the number of columns. Bars that share a lane stay in order, so no crossing is added.
+// Gives each bar the first column after the earlier bars that it would overlap, and returns the
+// number of columns. Bars that share a lane stay in order, so no crossing is added.
 fn slide_left(edit bars: [Bar], order: [Size], lane_count: Size) -> Size {
-  var free_columns = List<Size>.filled(lane_count + 1, 0), column_count: Size = 0
+  var free_columns = List<Size>.filled(lane_count, 0), column_count: Size = 0
   for junction in order {
     edit bar = bars[junction]
-    edit covered = free_columns[bar.top..bar.bottom + 2]
+    edit covered = free_columns[bar.top..bar.bottom + 1]
     bar.column = covered.max() else panic("a bar covers no lane")
     for edit free_column in covered { free_column = bar.column + 1 }
     column_count = max(column_count, bar.column + 1)
@@ -133,6 +133,10 @@ fn slide_left(edit bars: [Bar], order: [Size], lane_count: Size) -> Size {
 pub fn Layout.ends(self, network: Network, pipe: Size) -> (Size, Size) {
   (from, to) = (@bars[network.pipes[pipe].from].column, @bars[network.pipes[pipe].to].column)
   (min(from, to), max(from, to))
+}
+
+pub fn Layout.has_bar_at(self, column: Int, lane: Int) -> Bool {
+  @bars.any(bar => bar.column == column and bar.top <= lane <= bar.bottom)
 }
 
 fn Layout.crossings(self, network: Network) -> Int {

@@ -8,7 +8,7 @@ test "a network that can be drawn without crossings is, and flows to the right" 
   expect layout.bars.map(bar => bar.column) == [0, 3, 1, 2]
 }
 
-test "junctions share a column when there's room between them" {
+test "junctions that don't feed each other can share a column" {
   var pipes = List<Pipe>()
   for junction in 2..5 {
     pipes.push(Pipe { from: 0, to: junction, capacity: 1 })
@@ -16,7 +16,7 @@ test "junctions share a column when there's room between them" {
   }
 
   layout = Layout.of(Network { names: ["S", "T", "A", "B", "C"], pipes, source: 0, sink: 1 })
-  expect layout.column_count == 4 and layout.lane_count == 3
+  expect layout.column_count == 3 and layout.lane_count == 3
 }
 
 test "every pipe meets both of its bars, and nothing overlaps" (sketch: Sketch) {
@@ -37,7 +37,7 @@ test "every pipe meets both of its bars, and nothing overlaps" (sketch: Sketch) 
   for index, bar in layout.bars {
     expect bar.column < layout.column_count and bar.bottom < layout.lane_count
     for other in layout.bars[..index] {
-      expect other.column != bar.column or other.bottom + 1 < bar.top or bar.bottom + 1 < other.top
+      expect other.column != bar.column or other.bottom < bar.top or bar.bottom < other.top
     }
   }
 }

@@ -3,7 +3,8 @@ import extra/term_ui as ui
 import extra/tui { Color, Key, Style }
 import ./app { App }
 import ./board { Board, Command }
-import ./diagram { Pane, Picture, Scale }
+import ./diagram { Pane, Picture }
+import ./panes { Panes }
 import ./story { Mood }
 
 const bindings: List<(Key, Command)> = [
@@ -21,6 +22,13 @@ const bindings: List<(Key, Command)> = [
   (:char('r'), :restart),
 ]
 
+const scroll_keys: List<(Char, (Int, Int))> = [
+  ('h', (-1, 0)),
+  ('j', (0, 1)),
+  ('k', (0, -1)),
+  ('l', (1, 0)),
+]
+
 const key_summary = "↑↓→← path  Enter push  g greedy  f find  u undo  n next  q quit"
 
 // This runs again after every key or timer, so change the state only inside a handler, such as
@@ -34,8 +42,11 @@ pub fn show(edit app: App) {
 }
 
 fn lesson_view(edit board: Board) {
-  for pane in Pane.all { pane_panel(board, pane) }
-  narration(board)
+  ui.with_size((columns, rows) => {
+    both_panes(edit board, Panes.within(columns, rows, board.run.flow.network, board.layout.value))
+    narration(board)
+  })
+
   ui.label(key_summary, style: Style { dim: true })
 
   for (key, command) in bindings {
@@ -59,19 +70,44 @@ table pane_title(pane: Pane) -> Str {
   :spare => "Spare capacity (dashed: can be sent back)"
 }
 
-fn pane_panel(board: Board, pane: Pane) {
-  ui.panel(pane_title(pane), height: :fill, () => ui.canvas((edit frame) => {
-    scale = Scale.fitting(board.run.flow.network, board.layout.value, frame.columns, frame.rows)
-    picture = Picture {
-      run: board.run,
-      layout: board.layout.value,
-      scale,
-      origin: (0, 0),
-      chosen: board.chosen(),
-    }
+fn both_panes(edit board: Board, panes: Panes) {
+  for (key, by) in scroll_keys {
+    if ui.is_pressed(:char(key)) { board.scrolled_to = panes.scrolled(focus(board, panes), by) }
+  }
 
-    picture.draw(edit frame, pane)
-  }))
+  if panes.is_side_by_side {
+    ui.row(height: :fit, () => for pane in Pane.all { pane_panel(board, panes, pane) })
+  } else {
+    for pane in Pane.all { pane_panel(board, panes, pane) }
+  }
+}
+
+// The cell of the picture that the panes keep in sight.
+fn focus(board: Board, panes: Panes) -> (Int, Int) {
+  if board.scrolled_to is some(cell) { return cell }
+  step = board.step_of_interest() else return (0, 0)
+  panes.scale.cell_of(board.run.flow.network, board.layout.value, step)
+}
+
+fn pane_panel(board: Board, panes: Panes, pane: Pane) {
+  cell = focus(board, panes)
+  picture = Picture {
+    run: board.run,
+    layout: board.layout.value,
+    scale: panes.scale,
+    origin: panes.origin(cell),
+    chosen: board.chosen(),
+  }
+
+  hidden = panes.hidden_sides(cell)
+  hint = if hidden.is_empty() { "" } else { " · more {hidden}, scroll with h j k l" }
+  ui.panel("{pane_title(pane)}{hint}", width: :fit, height: :fit, () => {
+    ui.canvas(
+      width: :fixed(panes.size.0),
+      height: :fixed(panes.size.1),
+      (edit frame) => picture.draw(edit frame, pane),
+    )
+  })
 }
 
 table mood_color(mood: Mood) -> Color {
@@ -80,24 +116,26 @@ table mood_color(mood: Mood) -> Color {
   :finished => :green
 }
 
-// Where the run stands, and below that the teacher's note and the pushes so far.
 fn narration(board: Board) {
   status = story.status(board)
-  pushes = board.run.pushes
   ui.column(height: :fill, padding: (1, 0), () => {
     ui.text(status.headline, style: Style { color: mood_color(status.mood), bold: true })
     ui.text(status.advice)
-    ui.scroll_list(
-      "log",
-      pushes.size + 1,
-      follows_end: not pushes.is_empty(),
-      takes_focus: false,
-      item => {
-        if item == 0 { return ui.text(board.note, style: Style { italic: true }) }
-        push = pushes[item - 1].value
-        color: Color = if push.takes_back() { :magenta } else { :cyan }
-        ui.text("{item}. {story.push_text(push)}", style: Style { color })
-      },
-    )
+    if board.run.pushes.is_empty() { teachers_note(board) } else { push_log(board) }
+  })
+}
+
+fn teachers_note(board: Board) {
+  ui.scroll_list("note", 1, takes_focus: false, _ => ui.text(board.note, style: Style {
+    italic: true,
+  }))
+}
+
+fn push_log(board: Board) {
+  pushes = board.run.pushes
+  ui.scroll_list("pushes", pushes.size, follows_end: true, takes_focus: false, index => {
+    push = pushes[index].value
+    color: Color = if push.takes_back() { :magenta } else { :cyan }
+    ui.text("{index + 1}. {story.push_text(push)}", style: Style { color })
   })
 }

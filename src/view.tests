@@ -1,8 +1,8 @@
 // A Session runs the view with no terminal.
 import ./app { built_in_lessons }
 import ./lesson { Lesson }
-import ./network { Network }
-import ./samples { back, forward, trap }
+import ./network { Network, Pipe }
+import ./samples { Sketch, back, forward, trap }
 
 const up = "\x1b[A"
 const down = "\x1b[B"
@@ -83,4 +83,61 @@ test "n and p go through the lessons, and each keeps its run" {
   expect class.press("g\rn").text().contains("2/4  The bottleneck in the middle")
   expect class.press("pp").text().contains("4/4  The waterworks")
   expect class.press("n").text().contains("Flow from S to T: 3")
+}
+
+fn has_panes_side_by_side(screen: Str) -> Bool {
+  screen.lines().any(line => line.contains("Flow / capacity") and line.contains("Spare capacity"))
+}
+
+test "the panes are stacked on a narrow screen, and side by side on a wide one" {
+  var narrow = Class.new(trap(), (80, 24)), wide = Class.new(trap(), (140, 24))
+  expect not has_panes_side_by_side(narrow.press("").text())
+  expect has_panes_side_by_side(wide.press("").text())
+}
+
+test "every built-in lesson fits on a standard terminal" {
+  var class = Class.new(built_in_lessons()[each(0..4)].network)
+  expect not class.press("").text().contains("scroll with")
+}
+
+// A row of twenty junctions, whose pipes have the capacities 10, 11, 12 and so on.
+fn long_line() -> Network {
+  Network {
+    names: List.filled_by(20, i => "J{i}"),
+    pipes: List.filled_by(19, i => Pipe { from: i, to: i + 1, capacity: 10 + i }),
+    source: 0,
+    sink: 19,
+  }
+}
+
+test "the panes follow the route along a wide network" {
+  var class = Class.new(long_line())
+  expect class.press("").text().contains("more →,")
+  for capacity in 11..=28 { expect class.press(right).text().contains(" 0/{capacity} ") }
+  expect class.press("").text().contains("more ←,")
+}
+
+test "scrolling stops at the picture's edge, and the next command returns to the route" {
+  var class = Class.new(long_line())
+  expect class.press("l".repeat(30)).text().contains(" 0/28 ")
+  expect class.press("h").text().contains("more ←→,")
+  expect class.press(down).text().contains(" 0/10 ")
+}
+
+test "a tall network scrolls too" {
+  pipes = List.filled_by(40, i => Pipe { from: 0, to: 1, capacity: 10 + i })
+  var class = Class.new(Network { names: ["S", "T"], pipes, source: 0, sink: 1 })
+  expect not class.press("").text().contains(" 0/49 ")
+  expect class.press("j".repeat(20)).text().contains(" 0/49 ")
+  expect class.press("k".repeat(20) + up).text().contains(" 0/49 ")
+}
+
+test "any keys work on a screen of any size" (sketch: Sketch, size: (u8, u8), picks: List<u8>) {
+  var class = Class.new(sketch.network(), (Int(size.0), Int(size.1) % 50))
+  _ = class.press("")
+  for pick in picks.first_items(30) {
+    events = class.session.active_events()
+    class.session.send_event(events[Int(pick) % events.size])
+    expect class.press("").columns == size.0
+  }
 }
