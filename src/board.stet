@@ -16,6 +16,7 @@ pub type Command =
   | shortest
   | undo
   | restart
+  | play_or_pause
 
 pub type Board {
   pub readonly title: Text,
@@ -25,6 +26,7 @@ pub type Board {
   pub readonly choice: Size = 0,  // a position in `choices()`
   // Whether every path that's left takes something back. No path does before the first push.
   pub readonly is_greed_stuck: Bool = false,
+  pub readonly is_playing: Bool = false,
   // The cell of the picture that the user has scrolled to. It's none while the panes follow the
   // run.
   pub scrolled_to: (Int, Int)? = none,
@@ -51,9 +53,26 @@ pub fn Board.step_of_interest(self) -> Step? {
   Step { pipe: try cut.pipes.first(), is_back: false }
 }
 
+// Does what the user asked. Any command takes over from a run that's playing by itself.
 pub fn Board.apply(edit self, command: Command) {
+  @is_playing = command is :play_or_pause and not @is_playing and @run.final_cut() is none
+  @perform(command)
+}
+
+// One beat of a run that's playing by itself, which either shows a path or pushes along it.
+//
+// It doesn't go back to greed once something has been taken back. Shortest paths alone finish in a
+// number of pushes that doesn't depend on the capacities, and a mix of the two may not.
+pub fn Board.play_on(edit self) {
+  is_greedy = not @is_greed_stuck and not @run.pushes.any(push => push.takes_back())
+  @perform(if @run.is_at_sink() { :confirm } else if is_greedy { :greediest } else { :shortest })
+  if @run.final_cut() is not none { @is_playing = false }
+}
+
+fn Board.perform(edit self, command: Command) {
   @scrolled_to = none
   match command {
+    :play_or_pause => return
     :previous_choice => return @move_choice(-1)
     :next_choice => return @move_choice(1)
     :step_back => return @step_back()

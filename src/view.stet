@@ -18,6 +18,7 @@ const bindings: List<(Key, Command)> = [
   (:char(' '), :confirm),
   (:char('g'), :greediest),
   (:char('f'), :shortest),
+  (:char('a'), :play_or_pause),
   (:char('u'), :undo),
   (:char('r'), :restart),
 ]
@@ -29,7 +30,9 @@ const scroll_keys: List<(Char, (Int, Int))> = [
   ('l', (1, 0)),
 ]
 
-const key_summary = "↑↓→← path  Enter push  g greedy  f find  u undo  n next  q quit"
+const beat = 1500ms
+
+const key_summary = "↑↓→← path  Enter push  g greedy  f find  a auto  u undo  n next  q quit"
 
 // This runs again after every key or timer, so change the state only inside a handler, such as
 // `if ui.is_pressed(…)`.
@@ -52,6 +55,8 @@ fn lesson_view(edit board: Board) {
   for (key, command) in bindings {
     if ui.is_pressed(key) { board.apply(command) }
   }
+
+  if board.is_playing and ui.every("beat", beat) { board.play_on() }
 }
 
 fn header(app: App) {
@@ -61,6 +66,10 @@ fn header(app: App) {
   (source, sink) = (flow.network.names[flow.network.source], flow.network.names[flow.network.sink])
   ui.row(gap: 2, padding: (1, 0), style: Style { bold: true }, () => {
     ui.label(page + board.title, width: :fill)
+    if board.is_playing {
+      ui.label("Playing (a pauses)", style: Style { color: :yellow })
+    }
+
     ui.label("Flow from {source} to {sink}: {flow.total}", style: Style { color: :cyan })
   })
 }

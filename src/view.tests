@@ -2,7 +2,7 @@
 import ./app { built_in_lessons }
 import ./lesson { Lesson }
 import ./network { Network, Pipe }
-import ./samples { Sketch, back, forward, trap }
+import ./samples { Sketch, back, forward, least_cut, trap }
 
 const up = "\x1b[A"
 const down = "\x1b[B"
@@ -140,4 +140,54 @@ test "any keys work on a screen of any size" (sketch: Sketch, size: (u8, u8), pi
     class.session.send_event(events[Int(pick) % events.size])
     expect class.press("").columns == size.0
   }
+}
+
+fn Class.wait(edit self, beats: Int) {
+  for _ in 0..beats {
+    @session.advance(beat)
+    _ = @press("")
+  }
+}
+
+test "a plays the run: greed first, then taking back, and it stops at the cut" {
+  var class = Class.new(trap())
+  expect class.press("a").text().contains("Playing")
+  class.wait(1)
+  expect class.app.board().run == after("g").run
+  class.wait(3)
+  expect class.app.board().run == after("g\rf\r").run
+  expect not class.press(each("", "a")).text().contains("Playing")
+}
+
+test "a, or any other command, pauses it" {
+  var class = Class.new(trap())
+  _ = class.press("a")
+  class.wait(2)
+  _ = class.press(each("a", down))
+  class.wait(5)
+  expect class.app.board().run.flow.total == 3
+}
+
+test "playing ends with red pipes whose capacities add up to the flow" (sketch: Sketch) {
+  network = sketch.network()
+  var class = Class.new(network, (200, 64))
+  _ = class.press("a")
+  while class.app.board().is_playing { class.wait(1) }
+
+  // Only the flow pane has labels such as 3/3.
+  var red_capacity = 0
+  frame = class.press("")
+  for row in frame.runs() {
+    for part in row.filter(part => part.style.color is :red) {
+      for word in part.text.words() {
+        (amount, some(capacity)) = word.cut('/') else continue
+        expect amount == capacity
+        red_capacity += capacity.to_int() else panic("a capacity isn't a number")
+      }
+    }
+  }
+
+  expect red_capacity == least_cut(network)
+  expect frame.text()
+    .contains("The flow is {red_capacity} and the cut's capacity is {red_capacity},")
 }
