@@ -11,7 +11,11 @@ pub fn built_in_lessons() -> List<Lesson> {
   })
 }
 
-pub type App { pub readonly boards: List<Board>, pub readonly current: Size = 0 }
+pub type App {
+  pub readonly boards: List<Board>,
+  pub readonly current: Size = 0,
+  pub is_help_open: Bool = false,
+}
   claim @current < @boards.size
 
 pub fn App.new(lessons: [Lesson]) -> App {

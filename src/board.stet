@@ -59,6 +59,8 @@ pub fn Board.apply(edit self, command: Command) {
   @perform(command)
 }
 
+pub fn Board.pause(edit self) { @is_playing = false }
+
 // One beat of a run that's playing by itself, which either shows a path or pushes along it.
 //
 // It doesn't go back to greed once something has been taken back. Shortest paths alone finish in a
@@ -66,7 +68,7 @@ pub fn Board.apply(edit self, command: Command) {
 pub fn Board.play_on(edit self) {
   is_greedy = not @is_greed_stuck and not @run.pushes.any(push => push.takes_back())
   @perform(if @run.is_at_sink() { :confirm } else if is_greedy { :greediest } else { :shortest })
-  if @run.final_cut() is not none { @is_playing = false }
+  if @run.final_cut() is not none { @pause() }
 }
 
 fn Board.perform(edit self, command: Command) {
@@ -77,6 +79,7 @@ fn Board.perform(edit self, command: Command) {
     :next_choice => return @move_choice(1)
     :step_back => return @step_back()
     :confirm if @run.is_at_sink() => @run.push()
+    // allow(slow-guard): checking the route once for each key costs nothing that a user would notice.
     :follow | :confirm => @run.extend_route(@chosen() else return)
     :clear_route => @run.clear_route()
     :greediest => if not @run.find_greediest() { return }

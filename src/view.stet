@@ -4,6 +4,7 @@ import extra/tui { Color, Key, Style }
 import ./app { App }
 import ./board { Board, Command }
 import ./diagram { Pane, Picture }
+import ./help
 import ./panes { Panes }
 import ./story { Mood }
 
@@ -32,7 +33,8 @@ const scroll_keys: List<(Char, (Int, Int))> = [
 
 const beat = 1500ms
 
-const key_summary = "↑↓→← path  Enter push  g greedy  f find  a auto  u undo  n next  q quit"
+const key_summary =
+  "↑↓→← path  Enter push  g greedy  f find  a auto  u undo  n next  ? help  q quit"
 
 // This runs again after every key or timer, so change the state only inside a handler, such as
 // `if ui.is_pressed(…)`.
@@ -42,6 +44,12 @@ pub fn show(edit app: App) {
   header(app)
   ui.component("lesson {app.current}", () => lesson_view(edit app.board()))
   if ui.is_pressed(:char('q')) { ui.quit() }
+  if ui.is_pressed(:char('?')) {
+    app.board().pause()
+    app.is_help_open = true
+  }
+
+  if app.is_help_open { help.show(edit app.is_help_open) }
 }
 
 fn lesson_view(edit board: Board) {

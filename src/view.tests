@@ -191,3 +191,21 @@ test "playing ends with red pipes whose capacities add up to the flow" (sketch: 
   expect frame.text()
     .contains("The flow is {red_capacity} and the cut's capacity is {red_capacity},")
 }
+
+test "? opens the help, which fits the screen and holds the run still until it's closed" {
+  var class = Class.new(trap())
+  expect class.press("").text().contains(key_summary)
+  screen = class.press("a?").text()
+  expect screen.contains("Bars are junctions") and screen.contains("q            quit")
+  _ = class.press("g")
+  class.wait(3)
+  expect class.app.board().run == after("").run
+  expect not class.press(each(escape, "?", "\r")).text().contains("Bars are junctions")
+}
+
+test "Page Up reaches pushes that have scrolled out of sight" {
+  pipes = List.filled_by(30, _ => Pipe { from: 0, to: 1, capacity: 1 })
+  var class = Class.new(Network { names: ["S", "T"], pipes, source: 0, sink: 1 })
+  expect not class.press("f\r".repeat(20)).text().contains(" 1. +1 along")
+  expect class.press("\x1b[5~".repeat(20)).text().contains(" 1. +1 along")
+}

@@ -1,0 +1,34 @@
+// The dialog that explains the picture and the keys.
+import extra/term_ui as ui
+
+const explanation = """
+  Bars are junctions, and lines are pipes. Find paths in the spare pane.
+
+  ━ 3/5 +2 ▶   a pipe that carries 3 of its 5, and has just gained 2
+  ◀ 3 ╌─ 2 ▶   the same pipe's spare: 2 can go on, or 3 be sent back
+  ══ 5/5 ══▶   a pipe in the cut, from the source's side █ to the rest ▒
+  ────│────▶   a pipe that passes a junction without joining it
+
+  ↑ ↓          choose the next step
+  → ←          take that step, or step back (Esc clears the path)
+  Enter Space  take the step, or push once the path reaches the sink
+  g            find the greediest path: the widest that only goes forward
+  f            find a shortest path, which may take flow back
+  a            play the run automatically, or pause it
+  u r          undo a push, or restart
+  n p          go to the next or the previous network
+  h j k l      scroll a large network
+  PgUp PgDn    scroll the note or the list of pushes
+  q            quit
+  """
+
+pub fn show(edit is_open: Bool) {
+  ui.dialog("help", "Help (Esc closes)", width: :fixed(78), () => {
+    ui.text(explanation)
+    if ui.is_pressed(:escape) or ui.is_pressed(:enter) or ui.is_pressed(:char('?')) {
+      is_open = false
+    }
+
+    if ui.is_pressed(:char('q')) { ui.quit() }
+  })
+}
