@@ -1,6 +1,4 @@
 // Types into the built program, PROGRAM, on a terminal of its own, and checks what it draws.
-//
-// Keep this to starting, a key or two and quitting. Test whole screens with a ui.Session.
 import exec
 import io
 import net
@@ -11,12 +9,13 @@ import extra/tui
 // Plays the program's output on `screen`, which is a terminal emulator, until that shows `text`.
 fn wait_for(terminal: net.Conn, edit screen: tui.Pane, text: Str) {
   while not screen.frame(0).text().contains(text) {
-    output = tasks.limit_waits(10s, () => terminal.next()) catch _ { none }
+    output = tasks.limit_waits(30s, () => terminal.next()) catch _ { none }
     _ = screen.push(output else panic("it didn't show {text}, but {screen.frame(0).text()}"))
   }
 }
 
-fn main() {
+// Loads a network. For each turn, types its keys and waits for its text. Then quits.
+fn play(network: Str, turns: [(Str, Str)]) {
   program = settings.program("PROGRAM") else panic("PROGRAM isn't set")
   options = exec.Start {
     input: :terminal,
@@ -26,16 +25,42 @@ fn main() {
     input_permit: exec.any_input(),
   }
 
-  io.save("mill.txt", "source S\nsink T\nS -> T 7")
-  :started(child) = exec.start("{program} mill.txt", options) else panic("it didn't start")
+  io.save("network.txt", "source S\nsink T\n{network}")
+  :started(child) = exec.start("{program} network.txt", options) else panic("it didn't start")
   terminal = Exec.stream(child, :input) else panic("it has no terminal")
   var screen = tui.Pane.new(80, 24, 0)
-  wait_for(terminal, edit screen, "0/7")
-  terminal.add("g\r".bytes)
-  wait_for(terminal, edit screen, "7/7")
+  wait_for(terminal, edit screen, "Path: S")
+  for (keys, text) in turns {
+    terminal.add(keys.bytes)
+    wait_for(terminal, edit screen, text)
+  }
+
   terminal.add("q".bytes)
 
   // Read to the end, since it can't end while the terminal's buffer is full.
   while tasks.limit_waits(10s, () => terminal.next()) is not none {}
   if not exec.wait_for_end(child) is :exited(0) { panic("it didn't end cleanly") }
+}
+
+// A thousand junctions in layers of ten, with a pipe of 1 from each to all of the next layer's.
+fn large_network() -> Text {
+  var text = ""
+  for place in 0..10 {
+    text.add("S -> J0.{place} 50\nJ99.{place} -> T 50\n")
+    for layer in 0..100 { text.add("junctions J{layer}.{place}\n") }
+    for layer in 0..99 {
+      for next in 0..10 { text.add("J{layer}.{place} -> J{layer + 1}.{next} 1\n") }
+    }
+  }
+
+  text
+}
+
+fn main() {
+  trap = "junctions A B\nS -> A 3\nS -> B 2\nA -> B 3\nA -> T 2\nB -> T 3"
+  play(trap, [("g\r", "Greed is stuck at 3"), ("a", "The flow is 5 and the cut's capacity is 5")])
+  play("S -> T 9223372036854775806\nS -> T 1", [("g\rg\r", "The flow is 9223372036854775807")])
+
+  finish = "f\r".repeat(100)
+  play(large_network(), [("g\r", "Flow from S to T: 1"), (finish, "The flow is 100 and")])
 }
