@@ -36,12 +36,6 @@ pub fn Cut.around(network: Network, take is_near: List<Bool>) -> Cut {
 
   var pipes = List<Size>(), capacity: Amount = 0
   for index, pipe in network.pipes {
-    invariant capacity == range_list(0, index)
-      .sum(i => if leaves(network.pipes[i], is_near) { Int(network.pipes[i].capacity) } else { 0 })
-    invariant every earlier in pipes { earlier < index }
-    invariant every i in 1..pipes.size { pipes[i - 1] < pipes[i] }
-    invariant every i in 0..index { pipes.has(i) == leaves(network.pipes[i], is_near) }
-
     if is_near[pipe.from] and not is_near[pipe.to] {
       pipes.push(index)
       capacity += pipe.capacity
@@ -57,12 +51,6 @@ pub proof fn limits_every_flow(flow: Flow, is_near: [Bool]) {
   claim flow.total <= capacity_leaving(flow.network.pipes, is_near)
 
   total_crosses(flow, is_near)
-  pipes = flow.network.pipes
-  sum_le(
-    range_list(0, pipes.size),
-    i => crossing(pipes, flow.amounts, is_near, i),
-    i => if leaves(pipes[i], is_near) { Int(pipes[i].capacity) } else { 0 },
-  )
 }
 
 // A flow equals a cut if it fills every pipe that leaves the near side, and none of it comes back.
@@ -76,12 +64,6 @@ pub proof fn is_met_when_full(flow: Flow, is_near: [Bool]) {
   claim flow.total == capacity_leaving(flow.network.pipes, is_near)
 
   total_crosses(flow, is_near)
-  pipes = flow.network.pipes
-  sum_same(
-    range_list(0, pipes.size),
-    i => crossing(pipes, flow.amounts, is_near, i),
-    i => if leaves(pipes[i], is_near) { Int(pipes[i].capacity) } else { 0 },
-  )
 }
 
 // What a pipe carries out of the near side, which is negative if it carries flow in.

@@ -70,11 +70,6 @@ pub fn Flow.open_steps(self) -> List<Step> {
 
   var steps = List<Step>()
   for pipe in 0..@network.pipes.size {
-    invariant every step in steps { @is_open(step) }
-    invariant every step: Step {
-      if step.pipe < pipe and @is_open(step) { steps.has(step) }
-    }
-
     forward = Step { pipe, is_back: false }
     back = Step { pipe, is_back: true }
     if @spare(forward) > 0 { steps.push(forward) }
@@ -128,16 +123,10 @@ pub fn Flow.push(edit self, path: [Step]) -> Amount {
   amount = @bottleneck(path)
   spec before = self
   for done, step in path {
-    invariant @network == before.network and @total == before.total
     invariant @amounts.size == @network.pipes.size
-    invariant every index, pipe in @network.pipes { @amounts[index] <= pipe.capacity }
     invariant every i in 0..done {
       @amounts[path[i].pipe]
         == before.amounts[path[i].pipe] + if path[i].is_back { -amount } else { amount }
-    }
-
-    invariant every pipe, carried_now in @amounts {
-      carried_now == before.amounts[pipe] or any i in 0..done { path[i].pipe == pipe }
     }
 
     // A path uses no pipe twice, so the steps to come still have the room that they had.
@@ -190,12 +179,15 @@ proof fn one_pipe_changes(
       + (if junction == pipes[at].from { after[at] - before[at] } else { 0 })
       - (if junction == pipes[at].to { after[at] - before[at] } else { 0 })
 
+  // It changes one term of what a junction sends,
   sum_differs_at(
     range_list(0, pipes.size),
     at,
     i => if pipes[i].from == junction { carried(before, i) } else { 0 },
     i => if pipes[i].from == junction { carried(after, i) } else { 0 },
   )
+
+  // and one term of what it receives.
   sum_differs_at(
     range_list(0, pipes.size),
     at,

@@ -80,12 +80,9 @@ fn explore(flow: Flow, steps: [Step]) -> Exploration {
   visits[network.source] = Visit { depth: 0, step: none }
   while visits[network.sink] is none {
     decreases visits.count(visit => visit is none)
-    invariant is_tree(network, steps, visits)
-    invariant every visit in visits {
-      if visit is some(seen) { seen.depth <= depth }
-    }
 
-    invariant is_followed_below(network, steps, visits, depth)
+    // The visits so far lead back to the source, and only the deepest have steps left to follow.
+    invariant is_tree(network, steps, visits), is_followed_below(network, steps, visits, depth)
 
     if not visit_next_level(network, steps, edit visits, depth) {
       return :stopped(visits.map(visit => visit is not none))
@@ -120,20 +117,9 @@ fn visit_next_level(
     visits == old visits
   }
 
-  spec before = visits
   var has_grown = false
-  for done, step in steps {
+  for step in steps {
     invariant is_tree(network, steps, visits), is_followed_below(network, steps, visits, depth)
-    invariant is_followed_below(network, steps[..done], visits, depth + 1)
-    invariant every visit in visits {
-      if visit is some(seen) { seen.depth <= depth + 1 }
-    }
-
-    invariant if has_grown {
-      visits.count(visit => visit is none) < before.count(visit => visit is none)
-    } else {
-      visits == before
-    }
 
     end = network.end_of(step)
     if visits[network.start_of(step)]?.depth == depth and visits[end] is none {
@@ -164,8 +150,6 @@ fn trace_back(network: Network, steps: [Step], visits: [Visit?]) -> List<Step> {
   while visits[junction]?.step is some(step) {
     decreases depth_of(visits, junction)
     invariant junction < visits.size and visits[junction] is not none
-    invariant depth_of(visits, junction) == length - backward.size
-    invariant every taken in backward { steps.has(taken) }
     invariant junction
       == if backward.last() is some(last) { network.start_of(last) } else { network.sink }
     invariant backward.size == 0 or network.end_of(backward[0]) == network.sink
