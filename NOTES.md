@@ -13,3 +13,13 @@
 4. Until the run ends there's a path to push along, whatever was chosen before, and every push raises the total.
 5. The spare pane tells the truth: each pipe offers its unused capacity forward, and what it carries backward.
 6. The network on the screen is the one in the teacher's file. A file with a mistake is refused, and never guessed at.
+
+## Other rules that a user would notice
+- A path never visits a junction twice, and stops at the sink.
+- A pipe from a junction to itself is refused, and so is one that names a junction that wasn't declared.
+- A comment is a whole line that begins with #. Several `note` lines are joined, and a file with no title is known by its name.
+- If any file has a mistake, the program names the first one and exits with 1 before it opens the screen.
+- A network with no way through is finished from the start, with a flow of 0.
+- Automatic play is greedy until greed is stuck or something has been taken back, and uses shortest paths from then on. Any command that works on the run pauses it, and so does the help. It waits while another network is shown.
+- Each network keeps its run while another is shown. Nothing is saved at the end.
+- The same file is always laid out in the same way.
