@@ -1,4 +1,5 @@
 // Reads the teacher's file. README.md describes its format.
+import unicode
 import ./network { Amount, Network, Pipe }
 
 // `note` is what the teacher wants the class to read before the first push.
@@ -12,6 +13,8 @@ pub table Problem  | message: Str {
   loop_pipe        | "a pipe has to join two different junctions"
   unknown_junction | "this pipe names a junction that no source, sink or junctions line declares"
   bad_name         | "a junction's name can't contain -> or a control character"
+  comment_name     | "a junction's name can't begin with #, and a comment needs a line of its own"
+  invisible_name   | "a junction's name has to begin with a character that can be seen"
   repeated_name    | "this line declares a junction that's already declared"
   repeated_line    | "there can only be one title, one source and one sink"
   not_one_name     | "the source and the sink are one junction each"
@@ -80,11 +83,24 @@ fn Declarations.add_one_junction(edit self, words: [Str]) -> Size {
 }
 
 fn Declarations.add_junction(edit self, name: Str) -> Size {
-  if name.contains("->") or name.chars.any(c => c.is_unsafe_to_print()) { fail Problem.bad_name }
+  if problem_with_name(name) is some(problem) { fail problem }
   if @junctions.has(name) { fail Problem.repeated_name }
   junction = @junctions.size
   @junctions[name] = junction
   junction
+}
+
+// A pipe's line begins with a name, so a name mustn't begin with anything that's skipped there: the
+// # of a comment, or a byte-order mark. Other invisible characters would hide a name on the screen.
+fn problem_with_name(name: Str) -> Problem? {
+  if name.contains("->") or name.chars.any(c => c.is_unsafe_to_print()) { return :bad_name }
+  if name.starts_with("#") { return :comment_name }
+  if name.char_list().first() is some(first) and is_invisible(first) { return :invisible_name }
+  none
+}
+
+fn is_invisible(char: Char) -> Bool {
+  char.is_space() or unicode.is_default_ignorable(char) or unicode.char_width(char) == 0
 }
 
 fn Declarations.parse_pipe(self, line: Str) -> Pipe {

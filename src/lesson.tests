@@ -48,6 +48,17 @@ test "each mistake is refused, with its line" {
   expect mistake_in(ends + "S -> T " + each("-1", "+1", "1.5", "many")) == (3, :bad_capacity)
 }
 
+test "a name that would turn its pipes into comments is refused" {
+  expect mistake_in(ends + "junctions #1\nS -> #1 3\n#1 -> T 3") == (3, :comment_name)
+  expect mistake_in(ends + "junctions A B  # the inner ones") == (3, :comment_name)
+}
+
+test "a name that begins with something invisible is refused" {
+  expect mistake_in("\u{feff}A -> T 3\n" + ends + "junctions A \u{feff}A") == (4, :invisible_name)
+  expect mistake_in(ends + "junctions " + each("\u{a0}", "\u{200b}", "\u{301}A", "\u{3164}"))
+    == (3, :invisible_name)
+}
+
 test "the capacities can add up to the largest Int, and no more" {
   expect mistake_in(ends + "S -> T 9223372036854775806\nS -> T 1") is none
   expect mistake_in(ends + "S -> T 9223372036854775807\nS -> T 1") == (4, :too_large)
@@ -62,6 +73,76 @@ test "a network that's written out reads back the same" (sketch: Sketch) {
   }
 
   expect parse(text, "").network == written
+}
+
+// The network in a file's own terms: its source, its sink, its sorted names and its pipes.
+fn by_name(network: Network) -> (Text, Text, List<Text>, List<(Text, Text, Int)>) {
+  names = network.names
+  pipes = network.pipes.map(pipe => (names[pipe.from], names[pipe.to], Int(pipe.capacity)))
+  (names[network.source], names[network.sink], names.sorted(), pipes)
+}
+
+type Role = source | sink | inner
+
+// Gives one junction this name, and uses it at both ends of a pipe and as the file's first word.
+// Returns false if the file is refused. If it isn't, it has to be read as it was written.
+fn is_name_accepted(name: Str, role: Role) -> Bool {
+  (source, sink, inner) = match role {
+    :source => (name, "Y9", "Z9")
+    :sink => ("X9", name, "Z9")
+    :inner => ("X9", "Y9", name)
+  }
+
+  other = if role is :source { sink } else { source }
+  text = "{name} -> {other} 3\nsource {source}\nsink {sink}\njunctions {inner}\n"
+    + "{other} -> {name} 4\n{name} -> {other} 5"
+  lesson = parse(text, "") catch _ { return false }
+  (read_source, read_sink, names, pipes) = by_name(lesson.network)
+  expect read_source == source and read_sink == sink
+  expect names == [Text(source), Text(sink), Text(inner)].sorted()
+  expect pipes == [(name, other, 3), (other, name, 4), (name, other, 5)]
+  true
+}
+
+// What means something to the reader or to a terminal, and so could be mistaken in a name.
+const name_parts: List<Text> = [
+  "",
+  "#",
+  "-",
+  ">",
+  "->",
+  "→",
+  "7",
+  "x",
+  "title",
+  "note",
+  "source",
+  "sink",
+  "junctions",
+  "泉",
+  "\u{301}",
+  "\u{a0}",
+  "\u{200b}",
+  "\u{feff}",
+  "\u{2028}",
+  "\x1b",
+]
+
+test "a name that's made of awkward parts is refused, or else read as it was written" {
+  for first in name_parts[1..] {
+    for second in name_parts {
+      for role in Role.all { _ = is_name_accepted(first + second, role) }
+    }
+  }
+}
+
+test "ordinary names are accepted, in any script" {
+  name = each("A", "a", "7", "C#", "a-b", "-", ">", "note", "Étang", "E\u{301}", "泉", "❤\u{fe0f}")
+  expect is_name_accepted(name, each(Role.all))
+}
+
+test "any word is refused as a name, or else read as it was written" (text: Text, role: Role) {
+  for word in text.words() { _ = is_name_accepted(word, role) }
 }
 
 test "no text makes the reader panic" (text: Text) { _ = mistake_in(each("", ends) + text) }
