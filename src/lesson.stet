@@ -7,6 +7,7 @@ pub data Lesson { title: Text, note: Text, network: Network }
 
 pub table Problem  | message: Str {
   unknown_line     | "expected title, note, source, sink, junctions, or a pipe such as A -> B 5"
+  stray_line_break | "this line has a line break in it that isn't LF or CR LF"
   bad_pipe         | "a pipe is written like A -> B 5"
   bad_capacity     | "a capacity has to be a whole number, 0 or more"
   too_large        | "the capacities add up to more than 9,223,372,036,854,775,807"
@@ -37,6 +38,7 @@ type Declarations {
 pub fn parse(text: Str, default_title: Str) -> Lesson {
   var declared = Declarations {}, pipe_lines = List<(Size, Text)>()
   for index, line in text.trim_prefix("\u{feff}").lines() {
+    if has_line_break(line.trim()) { fail Mistake { line: index + 1, problem: :stray_line_break } }
     words = line.words().list()
     if words.is_empty() or words[0].starts_with("#") { continue }
     if words.get(1) == "->" {
@@ -63,6 +65,12 @@ pub fn parse(text: Str, default_title: Str) -> Lesson {
     note: declared.notes.join(" "),
     network: Network { names: declared.junctions.keys(), pipes, source, sink },
   }
+}
+
+// Some editors start a new line at these. The teacher would see a pipe on a line of its own, where
+// the reader would see the end of a comment or a note.
+fn has_line_break(line: Str) -> Bool {
+  line.chars.any(c => c is '\r' | '\u{b}' | '\u{c}' | '\u{85}' | '\u{2028}' | '\u{2029}')
 }
 
 fn Declarations.add(edit self, keyword: Str, words: [Str]) {

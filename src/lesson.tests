@@ -1,3 +1,4 @@
+import random
 import ./samples { Sketch }
 
 const ends = "source S\nsink T\n"
@@ -143,6 +144,69 @@ test "ordinary names are accepted, in any script" {
 
 test "any word is refused as a name, or else read as it was written" (text: Text, role: Role) {
   for word in text.words() { _ = is_name_accepted(word, role) }
+}
+
+// The lines of a file for this network, in any order, among lines that say nothing about it.
+fn shuffled_lines(network: Network, seed: u32) -> List<Text> {
+  names = network.names
+  var lines: List<Text> = ["", " ", "# S -> T 1", "#S -> T 1", " # sink A", "note S -> T 1"]
+  lines.append(["source {names[network.source]}", "\tsink {names[network.sink]} "])
+  for name in names[2..] { lines.push("junctions {name}") }
+  for pipe in network.pipes {
+    lines.push("{names[pipe.from]}  ->\t{names[pipe.to]} {pipe.capacity}")
+  }
+
+  var rng = random.new(seed)
+  rng.shuffle(edit lines)
+  lines
+}
+
+test "order, spacing and comments don't change the network" (sketch: Sketch, seed: u32) {
+  text = shuffled_lines(sketch.network(), seed).join(each("\n", "\r\n"))
+  (source, sink, names, pipes) = by_name(parse(text, "").network)
+  written = by_name(sketch.network())
+  expect (source, sink, names, pipes.sorted())
+    == (written.0, written.1, written.2, written.3.sorted())
+}
+
+const wrong_lines: List<(Text, Problem)> = [
+  ("S->T 3", :unknown_line),
+  ("S <- T 3", :unknown_line),
+  ("Source Z", :unknown_line),
+  ("S -> T 3 # wide", :bad_pipe),
+  ("S -> A -> T 3", :bad_pipe),
+  ("Z -> T 3", :unknown_junction),
+  ("S -> Z 3", :unknown_junction),
+  ("T -> T 0", :loop_pipe),
+  ("S -> T 1,000", :bad_capacity),
+  ("S -> T 1_000", :bad_capacity),
+  ("S -> T 1e3", :bad_capacity),
+  ("S -> T ３", :bad_capacity),
+  ("S -> T 18446744073709551617", :too_large),
+  ("junctions Z Z", :repeated_name),
+  ("# The last pipe:\rS -> T 3", :stray_line_break),
+  ("note Look.\u{b}S -> T 3", :stray_line_break),
+  ("note Look.\u{c}S -> T 3", :stray_line_break),
+  ("note Look.\u{2029}S -> T 3", :stray_line_break),
+  ("note Look.\u{2028}S -> T 3", :stray_line_break),
+  ("title Mill\u{85}S -> T 3", :stray_line_break),
+]
+
+test "one wrong line anywhere has the file refused, with that line" (sketch: Sketch, seed: u32) {
+  lines = shuffled_lines(sketch.network(), seed)
+  at = Int(seed) % (lines.size + 1)
+  for (wrong, problem) in wrong_lines {
+    expect mistake_in((lines[..at] + [wrong] + lines[at..]).join("\n")) == (at + 1, problem)
+  }
+}
+
+test "a capacity is read exactly, and in tens even after a 0" (capacity: Amount) {
+  text = ends + "S -> T {each("", "0")}{capacity}"
+  expect parse(text, "").network.pipes == [Pipe { from: 0, to: 1, capacity }]
+}
+
+test "a carriage return too many at the end of a line hides nothing, and is allowed" {
+  expect parse("source S\r\r\nsink T\r\r\nS -> T 1\r", "").network.pipes.size == 1
 }
 
 test "no text makes the reader panic" (text: Text) { _ = mistake_in(each("", ends) + text) }
