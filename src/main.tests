@@ -2,6 +2,7 @@
 import sockets { FakeSignals }
 import system { FakeDisk, FakeEnv, FakeLog, FakeStdin, FakeStdout }
 import unix { FakeTerminal }
+import extra/tui
 
 fn disk_with_lesson() -> FakeDisk {
   var disk = FakeDisk.new()
@@ -61,4 +62,39 @@ test "with no file, the built-in lessons are shown" {
   Env.arguments = []
   Stdin.after(1s, "q")
   expect main() == 0 and Stdout.out.contains("The greedy trap")
+}
+
+// What an 80 by 24 terminal showed just before the program gave it back.
+fn last_screen() -> Text {
+  var screen = tui.Pane.new(80, 24, 0)
+  _ = screen.push(Stdout.out.cut_bytes("\x1b[?1049l").0)
+  screen.frame(0).text()
+}
+
+test "several files are shown in the order that they're named, each with its own network" {
+  run_as_written()
+  Fs.files["dam.txt"] = copy "source Lake\nsink Sea\nLake -> Sea 41".bytes
+  Env.arguments = ["mill.txt", "dam.txt"]
+  (keys, shown) = each(
+    ("q", ["1/2  mill.txt", "Flow from S to T", " 0/7 "]),
+    ("nq", ["2/2  dam.txt", "Flow from Lake to Sea", " 0/41 "]),
+  )
+  for index, key in keys.char_list() { Stdin.after(1s * (index + 1), "{key}") }
+  expect main() == 0
+  for part in shown { expect last_screen().contains(part) }
+}
+
+test "a mistake in any of the files stops the program before it opens the screen" {
+  run_as_written()
+  Fs.files["dam.txt"] = copy "source Lake".bytes
+  Env.arguments = each(["mill.txt", "dam.txt"], ["dam.txt", "missing.txt"])
+  expect main() == 1 and Log.lines == ["flow: dam.txt: there's no sink line"]
+  expect Stdout.out.is_empty()
+}
+
+test "a file that isn't UTF-8 is refused, and not guessed at" {
+  run_as_written()
+  Fs.files["mill.txt"] = concat(["source S\nsink T\njunctions ", [0xc9], "tang"])
+  expect main() == 1 and Stdout.out.is_empty()
+  expect Log.lines == ["flow: mill.txt: it isn't UTF-8 text"]
 }
