@@ -1,5 +1,7 @@
 import ./network { Pipe }
-import ./samples { Sketch, trap }
+import ./app { built_in_lessons }
+import ./samples { Sketch, random_network, trap }
+import ./sight { Grid, Sight }
 
 fn drawn(run: Run, pane: Pane) -> Text { drawn_on(Layout.of(run.flow.network), run, pane) }
 
@@ -87,4 +89,46 @@ test "both panes show every pipe's true numbers, at every stage" (sketch: Sketch
     if not run.find_greediest() { run.find_shortest() }
     run.push()
   }
+}
+
+fn whole_picture(run: Run, layout: Layout, scale: Scale, pane: Pane) -> Grid {
+  var frame = Frame.new((scale.width(layout), scale.height(layout)))
+  Picture { run, layout, scale, origin: (0, 0) }.draw(edit frame, pane)
+  sight.cells_of(frame)
+}
+
+// The tightest scale, and wider ones with odd and even gaps, with the lanes together and apart.
+fn scales(network: Network) -> List<Scale> {
+  tight = Scale.tightest(network)
+  [(0, 1), (0, 2), (5, 1), (12, 2)].map(((extra, pitch)) => Scale {
+    ..tight,
+    gap: tight.gap + extra,
+    pitch,
+  })
+}
+
+fn expect_true_shape(network: Network) {
+  layout = Layout.of(network)
+  names = network.names
+  written = network.pipes.map(pipe => (names[pipe.from], names[pipe.to], "0/{pipe.capacity}"))
+  for scale in scales(network) {
+    seen = sight.look_at(whole_picture(Run.new(network), layout, scale, :flow))
+    expect seen.junctions.map(junction => junction.name).sorted() == names.sorted()
+
+    arrows = seen.lines.flat_map(line => line.arrows)
+    expect arrows.all(arrow => arrow.has_head)
+    expect arrows.map(arrow => (arrow.from, arrow.to, arrow.label)).sorted() == written.sorted()
+  }
+}
+
+test "at every scale, each junction has its name and each pipe joins its two" (sketch: Sketch) {
+  expect_true_shape(sketch.network())
+}
+
+test "so they do with more junctions, and names of all sorts" (seed: u32) {
+  expect_true_shape(random_network(seed, most_junctions: 12))
+}
+
+test "so they do in the built-in lessons" {
+  for lesson in built_in_lessons() { expect_true_shape(lesson.network) }
 }

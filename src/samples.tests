@@ -1,4 +1,5 @@
 // Networks for the tests of other modules.
+import random
 import ./network { Network, Pipe, Step }
 
 const names: List<Text> = ["S", "T", "A", "B", "C", "D", "E"]
@@ -17,6 +18,45 @@ pub fn Sketch.network(self) -> Network {
   }
 
   Network { names: copy names[..count], pipes, source: 0, sink: 1 }
+}
+
+const varied_names: List<Text> = [
+  "S",
+  "T",
+  "A",
+  "a",
+  "B",
+  "7",
+  "12",
+  "C#",
+  "Mill",
+  "Mills",
+  "Harbor",
+  "E\u{301}tang",
+  "泉",
+  "3/4",
+]
+
+// Has what a Sketch lacks: names of all sorts, capacities of several digits, a source and a sink
+// that can be anywhere in the list, and usually enough pipes for several pushes.
+pub fn random_network(seed: u32, most_junctions: Int) -> Network {
+  var rng = random.new(seed), shuffled = varied_names
+  rng.shuffle(edit shuffled)
+  count = 2 + rng.below(most_junctions - 1)
+  limit = [4, 10, 100, 2000][rng.below(4)]
+  var pipes = List<Pipe>()
+  for _ in 0..count + rng.below(2 * count) {
+    from = rng.below(count)
+    to = (from + 1 + rng.below(count - 1)) % count
+    pipes.push(Pipe { from, to, capacity: rng.below(limit) })
+  }
+
+  // The source has the most pipes out, and the sink the most pipes in.
+  junctions = List.filled_by(count, i => i)
+  source = junctions.max_by(i => pipes.count(pipe => pipe.from == i)) else panic("there are two")
+  others = junctions.filter(i => i != source)
+  sink = others.max_by(i => pipes.count(pipe => pipe.to == i)) else panic("there are two")
+  Network { names: copy shuffled[..count], pipes, source, sink }
 }
 
 // The greediest path here is S→A→B→T, which is pipes 0, 2 and 4. It blocks both of the others.
