@@ -16,8 +16,8 @@ pub fn Scale.tightest(network: Network) -> Scale {
   name_width = network.names.map(name => tui.display_width(name)).max() else 0
   digits = network.pipes.map(pipe => "{pipe.capacity}".size).max() else 0
 
-  // A gap has to hold "◀ 12 ╌─ 16 ▶" or " 12/16 +12 ▶".
-  Scale { bar_width: name_width + 2, gap: max(2 * digits + 8, 3 * digits + 6), pitch: 1 }
+  // A gap has to hold "◀ 12 ╌─ 16 ▶" or "═ 12/16 +12 ▶".
+  Scale { bar_width: name_width + 2, gap: max(2 * digits + 8, 3 * digits + 7), pitch: 1 }
 }
 
 // The largest scale that fits in a pane, within reason, or the tightest if none does.

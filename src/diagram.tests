@@ -1,6 +1,6 @@
 import ./network { Pipe }
 import ./app { built_in_lessons }
-import ./samples { Sketch, random_network, trap }
+import ./samples { Sketch, least_cut, random_network, trap }
 import ./sight { Grid, Sight }
 
 fn drawn(run: Run, pane: Pane) -> Text { drawn_on(Layout.of(run.flow.network), run, pane) }
@@ -44,7 +44,7 @@ test "wide names and the largest numbers fit" {
   run.find_shortest()
   run.push()
   expect drawn(run, :flow)
-    == "   泉    9223372036854775807/9223372036854775807 +9223372036854775807 ▶ Harbor"
+    == "   泉   ═ 9223372036854775807/9223372036854775807 +9223372036854775807 ▶ Harbor"
 }
 
 // Reads one pipe off a picture, from its tail to its head. That gives its numbers, with "on" for an
@@ -131,4 +131,57 @@ test "so they do with more junctions, and names of all sorts" (seed: u32) {
 
 test "so they do in the built-in lessons" {
   for lesson in built_in_lessons() { expect_true_shape(lesson.network) }
+}
+
+// Whether a junction looks as if it's on the source's side of the cut.
+fn looks_near(seen: Sight, name: Str) -> Bool {
+  junction = seen.junctions.first_where(each_one => each_one.name == name) else panic("no {name}")
+  is_green = junction.style.color is :green
+  expect junction.fills.all(fill => fill == if is_green { "█" } else { "▒" })
+  is_green
+}
+
+// Plays a network to its end, and reads the cut off both panes.
+fn expect_true_cut(network: Network) {
+  layout = Layout.of(network)
+  var run = Run.new(network)
+  while run.final_cut() is none {
+    if not run.find_greediest() { run.find_shortest() }
+    run.push()
+  }
+
+  for scale in scales(network) {
+    flow = sight.look_at(whole_picture(run, layout, scale, :flow))
+    spare = sight.look_at(whole_picture(run, layout, scale, :spare))
+    expect flow.junctions == spare.junctions
+    expect flow.lines.map(line => line.place) == spare.lines.map(line => line.place)
+    expect looks_near(flow, network.names[network.source])
+    expect not looks_near(flow, network.names[network.sink])
+
+    var capacity = 0
+    for index, line in flow.lines {
+      arrow = line.arrows[0]
+      is_leaving = looks_near(flow, arrow.from) and not looks_near(flow, arrow.to)
+      expect (arrow.style.color is :red) == is_leaving and (arrow.strokes == "═") == is_leaving
+      expect spare.lines[index].arrows.all(other => (other.style.color is :red) == is_leaving)
+      if is_leaving { capacity += sight.numbers_in(arrow.label)[1] }
+    }
+
+    expect capacity == least_cut(network)
+  }
+}
+
+test "in both panes, the red pipes are just those that leave the source's side" (seed: u32) {
+  expect_true_cut(random_network(seed, most_junctions: 9))
+}
+
+test "so they are when a pipe enters that side, or has no capacity" {
+  pipes =
+    trap().pipes + [Pipe { from: 3, to: 0, capacity: 4 }, Pipe { from: 0, to: 1, capacity: 0 }]
+  expect_true_cut(Network { ..trap(), pipes })
+}
+
+test "the longest label leaves room to see the cut's double line without color" {
+  pipes: List<Pipe> = [Pipe { from: 0, to: 1, capacity: each(9, 10, 100, Int.max_value()) }]
+  expect_true_cut(Network { names: ["S", "T"], pipes, source: 0, sink: 1 })
 }

@@ -117,3 +117,8 @@ fn arrow_of(cells: [Cell], from: Str, to: Str, has_head: Bool) -> Arrow {
   strokes = Set.of((before + after).char_list()).map(stroke => "{stroke}").join("")
   Arrow { from, to, has_head, label, strokes, style: own[0].style }
 }
+
+// The numbers in a label, such as 1, 3 and -2 in "1/3 -2".
+pub fn numbers_in(label: Str) -> List<Int> {
+  label.replace("/", " ").words().map(word => word.to_int() else panic("{word} isn't a number"))
+}
