@@ -1,6 +1,7 @@
 import ./board { Command }
 import ./lesson { Lesson }
-import ./samples { back, forward, trap }
+import ./network { Amount, Pipe }
+import ./samples { back, forward, least_cut, random_network, trap }
 
 fn status_after(commands: [Command], take network: Network = trap()) -> (Text, Text) {
   var board = Board.new(Lesson { title: "", note: "", network })
@@ -44,4 +45,51 @@ test "a network with no way through has an empty cut" {
 test "each pipe that loses flow is named" {
   expect taking_back(trap(), [back(4), forward(3), back(2)], 2)
     == ", taking 2 back from each of B→T, A→B"
+}
+
+// S → A → B → T, in a line.
+fn line_of(capacities: [Amount]) -> Network {
+  ends: List<(Size, Size)> = [(0, 2), (2, 3), (3, 1)]
+  pipes = List.filled_by(3, i => Pipe { from: ends[i].0, to: ends[i].1, capacity: capacities[i] })
+  Network { ..trap(), pipes }
+}
+
+test "Enter is said to push the room in the narrowest step, wherever that is" {
+  network = line_of(each([2, 5, 7], [5, 2, 7], [7, 5, 2]))
+  expect status_after([:shortest], network).1 == "Enter pushes 2."
+}
+
+test "what's taken back is said to be the push's amount, and not all that the pipe carries" {
+  var pipes = trap().pipes
+  pipes[1].capacity = 1
+  expect status_after([:greediest, :confirm, :shortest], Network { ..trap(), pipes }).1
+    == "Enter pushes 1, taking 1 back from A→B."
+}
+
+test "the ending lists every pipe of the cut, and they add up to the flow" (seed: u32) {
+  network = random_network(seed, most_junctions: 8)
+  var board = Board.new(Lesson { title: "", note: "", network })
+  while board.run.final_cut() is none {
+    board.apply(:shortest)
+    board.apply(:confirm)
+  }
+
+  (told, best) = (status(board), least_cut(network))
+  expect told.headline.contains("The flow is {best} and the cut's capacity is {best},")
+
+  // Strike out each pipe that's listed. No way through may be left, not even an empty one.
+  var left = network.pipes, sum = 0
+  if told.advice.cut_text("those are full: ").1 is some(terms) {
+    for term in terms.trim_suffix(".").split_text(" + ") {
+      at = left.find_where(pipe => {
+        term == "{network.names[pipe.from]}→{network.names[pipe.to]} {pipe.capacity}"
+      }) else panic("{term} isn't a pipe")
+
+      sum += left.remove(at).capacity
+    }
+  }
+
+  expect sum == best
+  expect least_cut(Network { ..network, pipes: left.map(pipe => Pipe { ..pipe, capacity: 1 }) })
+    == 0
 }
