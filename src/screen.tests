@@ -163,16 +163,83 @@ const keys: List<Text> = [
   "u", "r",
 ]
 
+// The heavy arrows of the spare pane, in the order that they're followed from the source.
+fn Screen.route(self, source: Str) -> List<Arrow> {
+  var left = @pipes.flat_map(pipe => pipe.spare).filter(arrow => is_heavy(arrow))
+  var route = List<Arrow>(), tip = Text(source)
+  while left.find_where(arrow => arrow.from == tip) is some(at) {
+    arrow = left.remove(at)
+    tip = arrow.to
+    route.push(arrow)
+  }
+
+  expect left.is_empty()
+  route
+}
+
+fn in_words(source: Str, route: [Arrow]) -> Text {
+  source + route.map(arrow => " {if is_dashed(arrow) { "⇢" } else { "→" }} {arrow.to}").join("")
+}
+
+// The words have to offer the arrow that's highlighted, and no other.
+fn Screen.expect_true_offer(self) {
+  match @pipes.flat_map(pipe => pipe.spare).filter(arrow => arrow.style.reverse) {
+    [] => expect not @words.contains("Next (")
+    [arrow] => expect @words.contains(
+      if is_dashed(arrow) {
+        "): to {arrow.to}, taking back up to {arrow.label} from {arrow.to}→{arrow.from}."
+      } else {
+        "): to {arrow.to}, with {arrow.label} spare in {arrow.from}→{arrow.to}."
+      }
+    )
+    else => panic("several arrows are highlighted")
+  }
+}
+
+// A push sends what the narrowest heavy arrow offered along all of them, as the words promised.
+fn Student.expect_a_push(self, before: Screen, after: Screen, number: Int) {
+  route = before.route(@source())
+  amount = route.map(arrow => sight.numbers_in(arrow.label)[0]).min() else panic("it has no steps")
+  path = in_words(@source(), route)
+  mark = if route.any(arrow => is_dashed(arrow)) { "," } else { "." }
+  expect before.words.starts_with("Path: {path} Enter pushes {amount}{mark}")
+  expect after.words.contains(" {number}. +{amount} along {path}")
+
+  // Rule 4.
+  expect amount > 0 and after.net_sent(@source()) == before.net_sent(@source()) + amount
+  for index, pipe in before.pipes {
+    change = pipe.spare
+      .filter(arrow => is_heavy(arrow))
+      .sum(arrow => if is_dashed(arrow) { -amount } else { amount })
+    expect after.pipes[index].amount == pipe.amount + change and after.pipes[index].change == change
+  }
+}
+
+fn Screen.labels(self) -> List<Text> { @pipes.map(pipe => pipe.flow.label) }
+
 // Presses keys at random, and then finishes the run with f and Enter.
 fn Student.play(edit self, seed: u32) {
-  var rng = random.new(seed), screen = @press("")
-  for _ in 0..25 { screen = @press(keys[rng.below(keys.size)]) }
-  while screen.net_sent(@source()) < @best {
-    before = @press("f")
-    screen = @press("\r")
+  var rng = random.new(seed), screen = @press(""), turn = 0
+  var history: List<List<Text>> = [screen.labels()]  // at the start, and after each push
+  while turn < 25 or screen.net_sent(@source()) < @best {
+    is_at_sink = screen.route(@source()).last()?.to == @sink()
+    key: Str = if turn < 25 { keys[rng.below(keys.size)] } else if is_at_sink { "\r" } else { "f" }
+    next = @press(key)
+    next.expect_true_offer()
+    match key {
+      "\r" | " " if is_at_sink => {
+        @expect_a_push(screen, next, history.size)
+        history.push(next.labels())
+      }
+      "f" => expect next.net_sent(@source()) == @best or next.route(@source()).last()?.to == @sink()
+      "u" => if history.size > 1 { _ = history.pop() }
+      "r" => history.truncate(1)
+      else => {}
+    }
 
-    // Rule 4.
-    expect screen.net_sent(@source()) > before.net_sent(@source())
+    expect next.labels() == history.last()
+    screen = next
+    turn += 1
   }
 }
 
