@@ -185,3 +185,32 @@ test "the longest label leaves room to see the cut's double line without color" 
   pipes: List<Pipe> = [Pipe { from: 0, to: 1, capacity: each(9, 10, 100, Int.max_value()) }]
   expect_true_cut(Network { names: ["S", "T"], pipes, source: 0, sink: 1 })
 }
+
+// A bar's name moves to stay in sight, so in a bar only the names are compared.
+test "a scrolled pane shows its part of the whole picture" (seed: u32, left: u8, top: u8) {
+  network = random_network(seed, most_junctions: 8)
+  (layout, scale, pane) = (Layout.of(network), scales(network)[Int(seed) % 4], each(Pane.all))
+  var run = Run.new(network)
+  if run.find_greediest() { run.push() }
+  whole = whole_picture(run, layout, scale, pane)
+  named = sight.named_in_every_row(whole)
+
+  (x, y) = (Int(left) % whole[0].size, Int(top) % whole.size)
+  var frame = Frame.new((min(30, whole[0].size - x), min(4, whole.size - y)))
+  Picture { run, layout, scale, origin: (-x, -y) }.draw(edit frame, pane)
+  for row, cells in sight.cells_of(frame) {
+    for column, cell in cells {
+      (plain, in_name) = (whole[y + row][x + column], named[y + row][x + column])
+      is_halved = (column == 0 and in_name.text == "")
+        or (column == cells.size - 1 and tui.display_width(in_name.text) == 2)
+      if is_halved { continue }
+      if not plain.is_bar() {
+        expect cell == plain
+      } else if cell.is_name() {
+        expect cell == in_name
+      } else {
+        expect cell.is_bar()
+      }
+    }
+  }
+}

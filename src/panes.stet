@@ -46,6 +46,16 @@ pub fn Panes.origin(self, focus: (Int, Int)) -> (Int, Int) {
 }
 
 fn offset(room: Int, length: Int, focus: Int) -> Int {
+  // A picture that fits is all in sight, and one that doesn't fills the pane.
+  claim if length <= room {
+    0 <= result and result + length <= room
+  } else {
+    result <= 0 and room <= result + length
+  }
+
+  // Any cell can be brought into sight.
+  claim if 0 < room and 0 <= focus < length { 0 <= result + focus < room }
+
   if length <= room { (room - length) / 2 } else { (room / 2 - focus).clamp(room - length, 0) }
 }
 
@@ -58,6 +68,8 @@ pub fn Panes.scrolled(self, focus: (Int, Int), by: (Int, Int)) -> (Int, Int) {
 
 // An arrow for each side of the pane that the picture goes past.
 pub fn Panes.hidden_sides(self, focus: (Int, Int)) -> Text {
+  claim result.is_empty() == (@picture_size.0 <= @size.0 and @picture_size.1 <= @size.1)
+
   (left, top) = @origin(focus)
   var sides = ""
   if left < 0 { sides.add("←") }

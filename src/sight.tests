@@ -58,7 +58,7 @@ pub fn look_at(grid: Grid) -> Sight {
 }
 
 // Where each bar in a row starts and ends, and each space between them.
-pub fn stretches(cells: [Cell]) -> List<(Int, Int)> {
+fn stretches(cells: [Cell]) -> List<(Int, Int)> {
   var parts = List<(Int, Int)>(), start = 0
   for end in 1..=cells.size {
     if end == cells.size or cells[end].is_bar() != cells[start].is_bar() {
@@ -70,8 +70,8 @@ pub fn stretches(cells: [Cell]) -> List<(Int, Int)> {
   parts
 }
 
-// Follows a bar up and down from one of its rows, to find its name.
-fn junction_at(grid: Grid, row: Int, columns: (Int, Int)) -> Junction {
+// Follows a bar up and down from one of its rows, and returns its cells in each.
+fn bar_at(grid: Grid, row: Int, columns: (Int, Int)) -> Grid {
   (start, end) = columns
   middle = (start + end) / 2
   var top = row, bottom = row
@@ -80,14 +80,33 @@ fn junction_at(grid: Grid, row: Int, columns: (Int, Int)) -> Junction {
     bottom += 1
   }
 
-  rows = grid[top..bottom + 1]
-  [named] = rows.filter(cells => cells[middle].is_name()) else panic("a bar hasn't one name")
-  fills = Set.of(rows.filter(cells => not cells[middle].is_name()).map(cells => cells[middle].text))
+  grid[top..bottom + 1].map(cells => copy cells[start..end])
+}
+
+fn name_plate(bar: Grid) -> List<Cell> {
+  [plate] = bar.filter(cells => cells[0].is_name()) else panic("a bar hasn't one name")
+  plate
+}
+
+fn junction_at(grid: Grid, row: Int, columns: (Int, Int)) -> Junction {
+  bar = bar_at(grid, row, columns)
+  plate = name_plate(bar)
   Junction {
-    name: text_of(named[start..end]).trim(),
-    style: named[middle].style,
-    fills: fills.keys().filter(fill => fill is "█" | "▒"),
+    name: text_of(plate).trim(),
+    style: plate[0].style,
+    fills: Set.of(bar.map(cells => cells[0].text)).keys().filter(fill => fill is "█" | "▒"),
   }
+}
+
+// The same picture, with each bar's name written in all of its rows.
+pub fn named_in_every_row(grid: Grid) -> Grid {
+  List.filled_by(grid.size, row => stretches(grid[row]).flat_map(((start, end)) => {
+    if grid[row][start].is_bar() {
+      name_plate(bar_at(grid, row, (start, end)))
+    } else {
+      copy grid[row][start..end]
+    }
+  }))
 }
 
 // A bar narrows to │ where a pipe passes it, and a half block is its end.

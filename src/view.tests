@@ -209,3 +209,12 @@ test "Page Up reaches pushes that have scrolled out of sight" {
   expect not class.press("f\r".repeat(20)).text().contains(" 1. +1 along")
   expect class.press("\x1b[5~".repeat(20)).text().contains(" 1. +1 along")
 }
+
+test "a cut that's too long to list is seen to be cut short, and its capacity is still given" {
+  pipes = List.filled_by(30, _ => Pipe { from: 0, to: 1, capacity: 100 })
+  var class = Class.new(Network { names: ["S", "T"], pipes, source: 0, sink: 1 })
+  screen = class.press("f\r".repeat(30)).text()
+  expect screen.contains("The flow is 3000 and the cut's capacity is 3000,")
+  expect screen.lines().last_where(line => line.contains("S→T 100")) is some(last)
+    and last.trim().ends_with("…")
+}
