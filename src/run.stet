@@ -20,10 +20,23 @@ pub type Run {
   claim is_outlook_of(@flow, @outlook)
   claim @flow.is_route(@route)
   claim every push in @pushes { push.before.network == @flow.network }
+
+  // The list of pushes accounts for the whole flow, since each began where the one before it ended.
+  claim every index, push in @pushes { push.before.total == pushed(@pushes[..index]) }
+  claim @flow.total == pushed(@pushes)
   claim every method { @flow.network == old @flow.network }
+
+spec fn pushed(pushes: [Frozen<Push>]) -> Int { pushes.sum(push => push.amount) }
+
+// Whether two runs differ at most in the route that's being chosen.
+spec fn is_same_but_for_route(one: Run, other: Run) -> Bool {
+  one.flow == other.flow and one.outlook == other.outlook and one.pushes == other.pushes
+}
 
 pub fn Run.new(take network: Network) -> Run {
   claim result.flow.network == network and result.flow.total == 0
+  claim every amount in result.flow.amounts { amount == 0 }
+  claim result.route.is_empty() and result.pushes.is_empty()
 
   flow = Flow.new(network)
   Run { outlook: search.outlook(flow), flow }
@@ -47,10 +60,21 @@ pub proof fn nothing_beats_a_finished_run(run: Run, other: Flow) {
   if run.outlook is :cut(cut) { limits_every_flow(other, cut.is_near) }
 }
 
-pub fn Run.is_at_sink(self) -> Bool { @flow.network.tip_of(@route) == @flow.network.sink }
+pub fn Run.is_at_sink(self) -> Bool {
+  claim result == @flow.is_path(@route)
+
+  @flow.network.tip_of(@route) == @flow.network.sink
+}
 
 // The steps that could come next in the route.
-pub fn Run.choices(self) -> List<Step> { @flow.open_steps().filter(step => @can_take(step)) }
+pub fn Run.choices(self) -> List<Step> {
+  // A student is offered every step that keeps it a route, and no other.
+  claim every step: Step {
+    result.has(step) == (not @flow.is_path(@route) and @flow.is_route(@route + [step]))
+  }
+
+  @flow.open_steps().filter(step => @can_take(step))
+}
 
 fn Run.can_take(self, step: Step) -> Bool {
   network = @flow.network
@@ -62,17 +86,27 @@ fn Run.can_take(self, step: Step) -> Bool {
 
 pub fn Run.extend_route(edit self, step: Step) {
   require @can_take(step)
+  claim @route == old @route + [step] and is_same_but_for_route(self, old self)
 
   @route.push(step)
 }
 
-pub fn Run.shorten_route(edit self) { _ = @route.pop() }
+pub fn Run.shorten_route(edit self) {
+  claim is_same_but_for_route(self, old self)
 
-pub fn Run.clear_route(edit self) { @route.clear() }
+  _ = @route.pop()
+}
+
+pub fn Run.clear_route(edit self) {
+  claim @route.is_empty() and is_same_but_for_route(self, old self)
+
+  @route.clear()
+}
 
 // Makes the route a shortest path. It does nothing once the run is over.
 pub fn Run.find_shortest(edit self) {
   claim if @final_cut() is none { @is_at_sink() }
+  claim is_same_but_for_route(self, old self)
 
   if @outlook is :path(path) { @route = path }
 }
@@ -80,6 +114,7 @@ pub fn Run.find_shortest(edit self) {
 // Makes the route the greediest path, and returns false if there's none.
 pub fn Run.find_greediest(edit self) -> Bool {
   claim if result { @is_at_sink() }
+  claim is_same_but_for_route(self, old self)
 
   @route = search.greedy_path(@flow) else return false
   true
@@ -89,6 +124,19 @@ pub fn Run.find_greediest(edit self) -> Bool {
 pub fn Run.push(edit self) {
   require @is_at_sink()
   claim @flow.total > old @flow.total
+  claim @flow.total == old @flow.total + (old @flow).bottleneck(old @route)
+
+  // Each step loses that much room, and no other pipe changes.
+  claim every step in old @route {
+    @flow.spare(step) == (old @flow).spare(step) - (@flow.total - old @flow.total)
+  }
+
+  claim every pipe, amount in @flow.amounts {
+    amount == (old @flow).amounts[pipe] or any step in old @route { step.pipe == pipe }
+  }
+
+  // It's added to the list of pushes.
+  claim @pushes.size == (old @pushes).size + 1 and (old @pushes).is_prefix_of(@pushes)
   claim @pushes.last() is some(last)
     and last.before == old @flow
     and last.path == old @route
@@ -104,6 +152,7 @@ pub fn Run.push(edit self) {
 // Goes back to how things were before the last push, if there was one.
 pub fn Run.undo(edit self) {
   claim @flow == if (old @pushes).last() is some(last) { last.before } else { old @flow }
+  claim @pushes == (old @pushes)[..max((old @pushes).size - 1, 0)]
 
   last = @pushes.pop() else return
   @flow = last.before
