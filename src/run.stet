@@ -3,7 +3,7 @@
 import ./cut { Cut, is_cut_of, limits_every_flow }
 import ./flow { Flow }
 import ./network { Amount, Network, Step }
-import ./search { Outlook, is_outlook_of }
+import ./search { Outlook, is_forward_path, is_outlook_of }
 
 pub data Push { path: List<Step>, amount: Amount, before: Flow }
 
@@ -113,7 +113,9 @@ pub fn Run.find_shortest(edit self) {
 
 // Makes the route the greediest path, and returns false if there's none.
 pub fn Run.find_greediest(edit self) -> Bool {
+  claim result == any path: List<Step> { is_forward_path(@flow, path) }
   claim if result { @is_at_sink() }
+  claim @route == (search.greedy_path(@flow) else old @route)
   claim is_same_but_for_route(self, old self)
 
   @route = search.greedy_path(@flow) else return false

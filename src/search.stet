@@ -30,28 +30,92 @@ pub fn outlook(flow: Flow) -> Outlook {
   }
 }
 
+pub spec fn is_forward_path(flow: Flow, path: [Step]) -> Bool {
+  flow.is_path(path) and every step in path { not step.is_back }
+}
+
+// A path is as wide as its narrowest step.
+pub spec fn is_no_wider(flow: Flow, path: [Step], width: Int) -> Bool {
+  any step in path { flow.is_open(step) and flow.spare(step) <= width }
+}
+
 // Returns the widest path that only follows pipes forward. It never takes anything back, so it can
 // be none while the flow could still grow.
 pub fn greedy_path(flow: Flow) -> List<Step>? {
-  claim if result is some(path) {
-    flow.is_path(path) and every step in path { not step.is_back }
+  claim if result is some(path) { is_forward_path(flow, path) }
+
+  // If there's any forward path, it finds one that's at least as wide.
+  claim every other: List<Step> {
+    if is_forward_path(flow, other) {
+      result is some(path) and every step in path { is_no_wider(flow, other, flow.spare(step)) }
+    }
   }
 
   // The widest path is exactly as wide as one of the steps, so a binary search of those finds it.
   forward = flow.open_steps().filter(step => not step.is_back)
   widths = forward.map(step => flow.spare(step)).sorted()
-  passable = widths.partition_point(width => path_as_wide_as(flow, forward, width) is not none)
-  path_as_wide_as(flow, forward, try widths.get(passable - 1))
+  var passable = 0, blocked = widths.size, widest: List<Step>? = none
+  while passable < blocked {
+    invariant 0 <= passable <= blocked <= widths.size
+    invariant match widest {
+      some(path) => passable > 0
+        and is_forward_path(flow, path)
+        and every step in path { flow.spare(step) >= widths[passable - 1] }
+      none => passable == 0
+    }
+
+    invariant every other: List<Step> {
+      if is_forward_path(flow, other) and blocked < widths.size {
+        any step in other { flow.spare(step) < widths[blocked] }
+      }
+    }
+
+    middle = (passable + blocked) / 2
+    if path_as_wide_as(flow, forward, widths[middle]) is some(path) {
+      (passable, widest) = (middle + 1, path)
+    } else {
+      blocked = middle
+    }
+  }
+
+  prove every other: List<Step> {
+    if is_forward_path(flow, other) {
+      passable > 0 and is_no_wider(flow, other, widths[passable - 1])
+    }
+  } by {
+    prove every step in other { forward.has(step) }
+    prove every step in other { widths.has(flow.spare(step)) }
+    prove every step in other {
+      if passable == widths.size or flow.spare(step) < widths[passable] {
+        passable > 0 and flow.spare(step) <= widths[passable - 1]
+      }
+    }
+
+    prove any step in other {
+      passable == widths.size or flow.spare(step) < widths[passable]
+    }
+  }
+
+  widest
 }
 
 pub fn has_forward_path(flow: Flow) -> Bool {
+  claim result == any path: List<Step> { is_forward_path(flow, path) }
+
   explore(flow, flow.open_steps().filter(step => not step.is_back)) is :path(_)
 }
 
 fn path_as_wide_as(flow: Flow, steps: [Step], width: Int) -> List<Step>? {
   proved require every step in steps { flow.is_open(step) }
   claim if result is some(path) {
-    flow.is_path(path) and every step in path { steps.has(step) }
+    flow.is_path(path) and every step in path { steps.has(step) and flow.spare(step) >= width }
+  }
+
+  claim every other: List<Step> {
+    if flow.is_path(other)
+        and every step in other { steps.has(step) and flow.spare(step) >= width } {
+      result is not none
+    }
   }
 
   :path(path) = explore(flow, steps.filter(step => flow.spare(step) >= width)) else return none
@@ -68,11 +132,17 @@ type Visit { depth: Size, step: Step? }
 fn explore(flow: Flow, steps: [Step]) -> Exploration {
   proved require every step in steps { flow.is_open(step) }
   claim terminates
+  claim never panics
   claim match result {
     :path(path) => flow.is_path(path) and every step in path { steps.has(step) }
     :stopped(is_reached) => splits(flow.network, is_reached) and every step in steps {
       if is_reached[flow.network.start_of(step)] { is_reached[flow.network.end_of(step)] }
     }
+  }
+
+  // It only stops if these steps make no path.
+  claim every other: List<Step> {
+    if flow.is_path(other) and every step in other { steps.has(step) } { result is :path(_) }
   }
 
   network = flow.network
@@ -81,17 +151,42 @@ fn explore(flow: Flow, steps: [Step]) -> Exploration {
   while visits[network.sink] is none {
     decreases visits.count(visit => visit is none)
 
+    // Each level has at least one junction, so the depth can't overflow.
+    invariant depth + visits.count(visit => visit is none) < visits.size
+
     // The visits so far lead back to the source, and only the deepest have steps left to follow.
     invariant is_tree(network, steps, visits), is_followed_below(network, steps, visits, depth)
 
     if not visit_next_level(network, steps, edit visits, depth) {
-      return :stopped(visits.map(visit => visit is not none))
+      is_reached = visits.map(visit => visit is not none)
+      prove every other: List<Step> {
+        if flow.is_path(other) and every step in other { steps.has(step) } {
+          is_reached[network.sink]
+        }
+      } by {
+        stays_among_reached(flow, is_reached, other, other.size - 1)
+      }
+
+      return :stopped(is_reached)
     }
 
     depth += 1
   }
 
   :path(trace_back(network, steps, visits))
+}
+
+// A route that starts among the reached junctions, and has no step that leaves them, stays there.
+proof fn stays_among_reached(flow: Flow, is_reached: [Bool], route: [Step], at: Int) {
+  require flow.is_route(route), 0 <= at < route.size
+  require is_reached.size == flow.network.names.size, is_reached[flow.network.source]
+  require every step in route {
+    if is_reached[flow.network.start_of(step)] { is_reached[flow.network.end_of(step)] }
+  }
+
+  claim is_reached[flow.network.end_of(route[at])]
+
+  if at > 0 { stays_among_reached(flow, is_reached, route, at - 1) }
 }
 
 // Visits the junctions that are one step on from those at `depth`. Returns whether there were any.
@@ -106,6 +201,8 @@ fn visit_next_level(
     if visit is some(seen) { seen.depth <= depth }
   }
 
+  proved require depth < visits.size
+  claim never panics
   claim is_tree(network, steps, visits), is_followed_below(network, steps, visits, depth + 1)
   claim every visit in visits {
     if visit is some(seen) { seen.depth <= depth + 1 }
