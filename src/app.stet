@@ -20,8 +20,13 @@ pub type App {
 
 pub fn App.new(lessons: [Lesson]) -> App {
   require not lessons.is_empty()
+  claim result.boards.size == lessons.size and result.current == 0
+  claim every index, board in result.boards { board.run.flow.network == lessons[index].network }
 
-  App { boards: lessons.map(each_lesson => Board.new(each_lesson)) }
+  // A proof can't suppose that a call inside a `map` returns, so this is a loop.
+  var boards = List<Board>()
+  for each_lesson in lessons { boards.push(Board.new(each_lesson)) }
+  App { boards }
 }
 
 pub fn App.board(self) -> edit Board { @boards[@current] }

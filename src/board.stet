@@ -3,7 +3,7 @@ import ./layout { Layout }
 import ./lesson { Lesson }
 import ./network { Step }
 import ./run { Run }
-import ./search
+import ./search { is_forward_path }
 
 pub type Command =
   | previous_choice
@@ -31,8 +31,17 @@ pub type Board {
   // run.
   pub scrolled_to: (Int, Int)? = none,
 }
+  claim @is_greed_stuck
+    == (@run.final_cut() is none and not any path: List<Step> { is_forward_path(@run.flow, path) })
+
+  // No command changes the network, or how it's laid out.
+  claim every method {
+    @run.flow.network == old @run.flow.network and @layout == old @layout
+  }
 
 pub fn Board.new(take lesson: Lesson) -> Board {
+  claim result.run.flow.network == lesson.network and result.run.flow.total == 0
+
   layout = Frozen.of(Layout.of(lesson.network))
   Board { title: lesson.title, note: lesson.note, layout, run: Run.new(lesson.network) }
 }
@@ -53,8 +62,22 @@ pub fn Board.step_of_interest(self) -> Step? {
   Step { pipe: try cut.pipes.first(), is_back: false }
 }
 
+// What each command has to do to the flow. In particular, f and then Enter always raise it.
+spec fn has_effect(command: Command, before: Run, after: Run) -> Bool {
+  match command {
+    :confirm if before.is_at_sink() => after.flow.total > before.flow.total
+    :shortest => after.flow == before.flow and (after.is_at_sink() or after.final_cut() is not none)
+    :undo => after.flow
+      == if before.pushes.last() is some(last) { last.before } else { before.flow }
+    :restart => every amount in after.flow.amounts { amount == 0 }
+    else => after.flow == before.flow
+  }
+}
+
 // Does what the user asked. Any command takes over from a run that's playing by itself.
 pub fn Board.apply(edit self, command: Command) {
+  claim has_effect(command, old @run, @run)
+
   @is_playing = command is :play_or_pause and not @is_playing and @run.final_cut() is none
   @perform(command)
 }
@@ -66,12 +89,24 @@ pub fn Board.pause(edit self) { @is_playing = false }
 // It doesn't go back to greed once something has been taken back. Shortest paths alone finish in a
 // number of pushes that doesn't depend on the capacities, and a mix of the two may not.
 pub fn Board.play_on(edit self) {
+  // It never stalls.
+  claim if (old @run).is_at_sink() {
+    @run.flow.total > old @run.flow.total
+  } else {
+    @run.flow == old @run.flow and (@run.is_at_sink() or @run.final_cut() is not none)
+  }
+
   is_greedy = not @is_greed_stuck and not @run.pushes.any(push => push.takes_back())
   @perform(if @run.is_at_sink() { :confirm } else if is_greedy { :greediest } else { :shortest })
   if @run.final_cut() is not none { @pause() }
 }
 
 fn Board.perform(edit self, command: Command) {
+  claim has_effect(command, old @run, @run)
+  claim if command is :greediest and not old @is_greed_stuck {
+    @run.is_at_sink() or @run.final_cut() is not none
+  }
+
   @scrolled_to = none
   match command {
     :play_or_pause => return
