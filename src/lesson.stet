@@ -34,10 +34,41 @@ type Declarations {
   source: Size? = none,
   sink: Size? = none,
 }
+  // A junction's number is the position of its name.
+  claim every at, entry in @junctions.entry_list() { entry.value == at }
+
+// A line whose second word is an arrow, and that isn't a comment.
+spec fn is_pipe_line(line: [u8]) -> Bool {
+  words = line.word_list()
+  words.size >= 2 and words[1] == "->" and not words[0].starts_with("#")
+}
+
+// Whether a line has this pipe's two names and its capacity, and nothing else.
+spec fn describes(line: [u8], names: [Text], pipe: Pipe) -> Bool {
+  opaque
+  words = line.word_list()
+  words.size == 4
+    and pipe.from < names.size
+    and words[0] == names[pipe.from]
+    and pipe.to < names.size
+    and words[2] == names[pipe.to]
+    and parsed_int(words[3]) == pipe.capacity
+}
 
 pub fn parse(text: Str, default_title: Str) -> Lesson {
+  // There's one pipe for each pipe's line, in order, and it's what that line says.
+  spec lines = text.trim_prefix("\u{feff}").lines()
+  spec written = lines.filter(line => is_pipe_line(line))
+  claim if succeeds { result.network.pipes.size == written.size }
+  claim if succeeds {
+    every at, pipe in result.network.pipes { describes(written[at], result.network.names, pipe) }
+  }
+
   var declared = Declarations {}, pipe_lines = List<(Size, Text)>()
   for index, line in text.trim_prefix("\u{feff}").lines() {
+    invariant pipe_lines.map(pair => pair.1)
+      == lines[..index].filter(earlier => is_pipe_line(earlier))
+
     if has_line_break(line.trim()) { fail Mistake { line: index + 1, problem: :stray_line_break } }
     words = line.words().list()
     if words.is_empty() or words[0].starts_with("#") { continue }
@@ -54,8 +85,13 @@ pub fn parse(text: Str, default_title: Str) -> Lesson {
   // Pipes are read last, so that they can come before their junctions. Checking their total here
   // means that no sum of flows or capacities can overflow later.
   var pipes = List<Pipe>(), total = 0
-  for (line, written) in pipe_lines {
-    pipe = declared.parse_pipe(written) catch problem { fail Mistake { line, problem } }
+  for done, (line, content) in pipe_lines {
+    invariant pipes.size == done
+    invariant every at, pipe in pipes {
+      describes(pipe_lines[at].1, declared.junctions.keys(), pipe)
+    }
+
+    pipe = declared.parse_pipe(content) catch problem { fail Mistake { line, problem } }
     total = total.checked_add(pipe.capacity) else fail Mistake { line, problem: :too_large }
     pipes.push(pipe)
   }
@@ -112,6 +148,8 @@ fn is_invisible(char: Char) -> Bool {
 }
 
 fn Declarations.parse_pipe(self, line: Str) -> Pipe {
+  claim if succeeds { describes(line, @junctions.keys(), result) }
+
   [from_name, "->", to_name, digits] = line.words().list() else fail Problem.bad_pipe
   from = @junctions.get(from_name) else fail Problem.unknown_junction
   to = @junctions.get(to_name) else fail Problem.unknown_junction
