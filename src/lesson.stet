@@ -37,23 +37,8 @@ type Declarations {
   // A junction's number is the position of its name.
   claim every at, entry in @junctions.entry_list() { entry.value == at }
 
-// A line whose second word is an arrow, and that isn't a comment.
-spec fn is_pipe_line(line: [u8]) -> Bool {
-  words = line.word_list()
-  words.size >= 2 and words[1] == "->" and not words[0].starts_with("#")
-}
-
-// Whether a line has this pipe's two names and its capacity, and nothing else.
-spec fn describes(line: [u8], names: [Text], pipe: Pipe) -> Bool {
-  opaque
-  words = line.word_list()
-  words.size == 4
-    and pipe.from < names.size
-    and words[0] == names[pipe.from]
-    and pipe.to < names.size
-    and words[2] == names[pipe.to]
-    and parsed_int(words[3]) == pipe.capacity
-}
+  // A line that begins with a junction's name is never a comment.
+  claim every name in @junctions.keys() { not name.starts_with("#") }
 
 pub fn parse(text: Str, default_title: Str) -> Lesson {
   // There's one pipe for each pipe's line, in order, and it's what that line says.
@@ -64,10 +49,37 @@ pub fn parse(text: Str, default_title: Str) -> Lesson {
     every at, pipe in result.network.pipes { describes(written[at], result.network.names, pipe) }
   }
 
+  // The junctions are just those that are declared. No two are alike, and none begins with #.
+  claim if succeeds {
+    result.network.names == lines.flat_map(line => names_on(line))
+  }
+
+  claim if succeeds {
+    every at, name in result.network.names {
+      not name.starts_with("#") and not result.network.names[..at].has(name)
+    }
+  }
+
+  claim if succeeds {
+    has_line(lines, "source", result.network.names, result.network.source)
+  }
+
+  claim if succeeds {
+    has_line(lines, "sink", result.network.names, result.network.sink)
+  }
+
   var declared = Declarations {}, pipe_lines = List<(Size, Text)>()
   for index, line in text.trim_prefix("\u{feff}").lines() {
     invariant pipe_lines.map(pair => pair.1)
       == lines[..index].filter(earlier => is_pipe_line(earlier))
+    invariant declared.junctions.keys() == lines[..index].flat_map(earlier => names_on(earlier))
+    invariant if declared.source is some(source) {
+      has_line(lines, "source", declared.junctions.keys(), source)
+    }
+
+    invariant if declared.sink is some(sink) {
+      has_line(lines, "sink", declared.junctions.keys(), sink)
+    }
 
     if has_line_break(line.trim()) { fail Mistake { line: index + 1, problem: :stray_line_break } }
     words = line.words().list()
@@ -110,6 +122,27 @@ fn has_line_break(line: Str) -> Bool {
 }
 
 fn Declarations.add(edit self, keyword: Str, words: [Str]) {
+  claim if succeeds {
+    @junctions.keys()
+      == if declares_names(keyword) { old @junctions.keys() + words } else { old @junctions.keys() }
+  }
+
+  claim if succeeds {
+    if keyword == "source" {
+      words.size == 1 and @source == old @junctions.size
+    } else {
+      @source == old @source
+    }
+  }
+
+  claim if succeeds {
+    if keyword == "sink" {
+      words.size == 1 and @sink == old @junctions.size
+    } else {
+      @sink == old @sink
+    }
+  }
+
   match keyword {
     "title" if @title is none => @title = words.join(" ")
     "source" if @source is none => @source = @add_one_junction(words)
@@ -127,6 +160,12 @@ fn Declarations.add_one_junction(edit self, words: [Str]) -> Size {
 }
 
 fn Declarations.add_junction(edit self, name: Str) -> Size {
+  claim if succeeds {
+    @junctions.keys() == old @junctions.keys() + [name] and result == old @junctions.size
+  }
+
+  claim @source == old @source and @sink == old @sink
+
   if problem_with_name(name) is some(problem) { fail problem }
   if @junctions.has(name) { fail Problem.repeated_name }
   junction = @junctions.size
@@ -157,4 +196,46 @@ fn Declarations.parse_pipe(self, line: Str) -> Pipe {
   if not digits.bytes.all(digit => digit.is_digit()) { fail Problem.bad_capacity }
   capacity: Amount = digits.to_int() else fail Problem.too_large
   Pipe { from, to, capacity }
+}
+
+// The rest says what a file means, for the claims above.
+
+// A line whose second word is an arrow, and that isn't a comment.
+spec fn is_pipe_line(line: [u8]) -> Bool {
+  words = line.word_list()
+  words.size >= 2 and words[1] == "->" and not words[0].starts_with("#")
+}
+
+// Whether a line has this pipe's two names and its capacity, and nothing else.
+spec fn describes(line: [u8], names: [Text], pipe: Pipe) -> Bool {
+  opaque
+  words = line.word_list()
+  words.size == 4
+    and pipe.from < names.size
+    and words[0] == names[pipe.from]
+    and pipe.to < names.size
+    and words[2] == names[pipe.to]
+    and parsed_int(words[3]) == pipe.capacity
+}
+
+spec fn declares_names(keyword: [u8]) -> Bool {
+  keyword == "source" or keyword == "sink" or keyword == "junctions"
+}
+
+spec fn names_on(line: [u8]) -> List<List<u8>> {
+  words = line.word_list()
+  if words.size > 0 and declares_names(words[0]) and not is_pipe_line(line) {
+    words[1..]
+  } else {
+    []
+  }
+}
+
+// Whether one of the lines is this keyword and this junction's name.
+spec fn has_line(lines: [Str], keyword: [u8], names: [Text], junction: Int) -> Bool {
+  0 <= junction < names.size and any line in lines {
+    line.word_list().size == 2
+      and line.word_list()[0] == keyword
+      and line.word_list()[1] == names[junction]
+  }
 }
