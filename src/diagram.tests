@@ -129,6 +129,12 @@ test "so they do with more junctions, and names of all sorts" (seed: u32) {
   expect_true_shape(random_network(seed, most_junctions: 12))
 }
 
+test "so they do in a large and tangled network, with junctions that have no pipes" {
+  pipes =
+    List.filled_by(70, i => Pipe { from: i % 37, to: (i % 37 + 1 + i * i % 11) % 37, capacity: i })
+  expect_true_shape(Network { names: List.filled_by(40, i => "J{i}"), pipes, source: 20, sink: 5 })
+}
+
 test "so they do in the built-in lessons" {
   for lesson in built_in_lessons() { expect_true_shape(lesson.network) }
 }

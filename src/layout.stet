@@ -3,7 +3,7 @@
 // has room for its own numbers. Where a pipe has to, it crosses a bar.
 import graph
 import random
-import ./network { Network }
+import ./network { Network, Pipe }
 
 // A junction's column, and the first and last lanes that it covers.
 pub data Bar { column: Size, top: Size, bottom: Size }
@@ -24,9 +24,25 @@ type Orders { junctions: List<Size>, pipes: List<Size> }
 const tries_per_pipe = 400
 const work_allowed = 50_000_000
 
+// Both of a pipe's bars cover its lane, so that it can be drawn from one to the other.
+spec fn joins(bars: [Bar], pipe: Pipe, lane: Int) -> Bool {
+  pipe.from < bars.size
+    and pipe.to < bars.size
+    and bars[pipe.from].top <= lane <= bars[pipe.from].bottom
+    and bars[pipe.to].top <= lane <= bars[pipe.to].bottom
+}
+
+spec fn is_layout_of(network: Network, layout: Layout) -> Bool {
+  layout.bars.size == network.names.size
+    and layout.lanes.size == network.pipes.size
+    and every index, pipe in network.pipes { joins(layout.bars, pipe, layout.lanes[index]) }
+}
+
 // Looks for a tidy layout by making small changes, and keeping those that do no harm. The seed is
 // fixed, so that every student sees the same picture.
 pub fn Layout.of(network: Network) -> Layout {
+  claim is_layout_of(network, result)
+
   pipe_count = network.pipes.size
   var orders = Orders {
     junctions: downstream_order(network),
@@ -76,10 +92,20 @@ fn Orders.changed(self, edit rng: random.Rng) -> Orders {
 }
 
 fn place(network: Network, orders: Orders) -> Layout {
+  claim is_layout_of(network, result)
+
   lanes = stack_pipes(network, orders)
   var lane_count: Size = lanes.max().map(lane => lane + 1) else 0
   var reaches = List<Bar?>.filled(network.names.size, none)
   for index, pipe in network.pipes {
+    invariant reaches.size == network.names.size
+    invariant every done in 0..index {
+      reaches[network.pipes[done].from] is some(from)
+        and from.top <= lanes[done] <= from.bottom
+        and reaches[network.pipes[done].to] is some(to)
+        and to.top <= lanes[done] <= to.bottom
+    }
+
     lane = lanes[index]
     for junction in [pipe.from, pipe.to] {
       bar = reaches[junction] else Bar { column: 0, top: lane, bottom: lane }
@@ -117,6 +143,10 @@ fn stack_pipes(network: Network, orders: Orders) -> List<Size> {
 // Gives each bar the first column after the earlier bars that it would overlap, and returns the
 // number of columns. Bars that share a lane stay in order, so no crossing is added.
 fn slide_left(edit bars: [Bar], order: [Size], lane_count: Size) -> Size {
+  claim every at, bar in bars {
+    bar.top == (old bars)[at].top and bar.bottom == (old bars)[at].bottom
+  }
+
   var free_columns = List<Size>.filled(lane_count, 0), column_count: Size = 0
   for junction in order {
     edit bar = bars[junction]
