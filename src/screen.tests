@@ -6,14 +6,14 @@ import ./app { App }
 import ./lesson
 import ./network { Network }
 import ./samples { least_cut, random_network }
-import ./sight { Arrow, Grid }
+import ./sight { Arrow, Grid, Junction }
 import ./view
 
 // One pipe, as the two panes show it. `change` is what the last push is said to have added.
 data Shown { flow: Arrow, spare: List<Arrow>, amount: Int, capacity: Int, change: Int }
 
 // `words` is all that's below the panes, in one line.
-data Screen { header: Text, names: List<Text>, pipes: List<Shown>, words: Text }
+data Screen { header: Text, junctions: List<Junction>, pipes: List<Shown>, words: Text }
 
 // The cells inside the border that has this title, and the number of the row below that border.
 fn pane(grid: Grid, title: Str) -> (Grid, Int) {
@@ -52,7 +52,7 @@ fn Screen.of(grid: Grid) -> Screen {
 
   Screen {
     header: sight.text_of(grid[0]).trim(),
-    names: flow.junctions.map(junction => junction.name),
+    junctions: flow.junctions,
     pipes,
     words: grid[below..].map(row => sight.text_of(row)).join(" ").words().list().join(" "),
   }
@@ -71,9 +71,17 @@ type Student { app: App, session: ui.Session, network: Network, best: Int }
 
 fn Student.new(take network: Network, size: (Int, Int)) -> Student {
   names = network.names
-  var file = "source {names[network.source]}\nsink {names[network.sink]}\n"
+  var file = ""
   for index, name in names {
-    if index != network.source and index != network.sink { file.add("junctions {name}\n") }
+    keyword = if index == network.source {
+      "source"
+    } else if index == network.sink {
+      "sink"
+    } else {
+      "junctions"
+    }
+
+    file.add("{keyword} {name}\n")
   }
 
   for pipe in network.pipes {
@@ -102,7 +110,7 @@ fn Student.press(edit self, key: Str) -> Screen {
 // Rule 6.
 fn Student.expect_the_file(self, screen: Screen) {
   names = @network.names
-  expect screen.names.sorted() == names.sorted()
+  expect screen.junctions.map(junction => junction.name).sorted() == names.sorted()
   expect screen.pipes.map(pipe => (pipe.flow.from, pipe.flow.to, pipe.capacity)).sorted()
     == @network.pipes.map(pipe => (names[pipe.from], names[pipe.to], Int(pipe.capacity))).sorted()
 }
@@ -110,7 +118,7 @@ fn Student.expect_the_file(self, screen: Screen) {
 // Rules 1 and 2.
 fn Student.expect_a_flow(self, screen: Screen) {
   for pipe in screen.pipes { expect 0 <= pipe.amount <= pipe.capacity }
-  for name in screen.names {
+  for name in @network.names {
     if name != @source() and name != @sink() { expect screen.net_sent(name) == 0 }
   }
 
@@ -132,6 +140,7 @@ fn Student.expect_the_end_only_at_a_cut(self, screen: Screen) {
   expect screen.words.starts_with("Full! The flow is {@best} and the cut's capacity is {@best},")
   expect red.sum(pipe => pipe.capacity) == @best and red.all(pipe => pipe.amount == pipe.capacity)
 
+  expect screen.words.contains(" from {@source()} to {@sink()}")
   listed: List<Text> = match screen.words.cut_text("those are full: ").1 {
     some(rest) => rest.cut('.').0.split_text(" + ").map(term => Text(term))
     none => []
@@ -181,18 +190,38 @@ fn in_words(source: Str, route: [Arrow]) -> Text {
   source + route.map(arrow => " {if is_dashed(arrow) { "⇢" } else { "→" }} {arrow.to}").join("")
 }
 
-// The words have to offer the arrow that's highlighted, and no other.
-fn Screen.expect_true_offer(self) {
-  match @pipes.flat_map(pipe => pipe.spare).filter(arrow => arrow.style.reverse) {
-    [] => expect not @words.contains("Next (")
-    [arrow] => expect @words.contains(
-      if is_dashed(arrow) {
-        "): to {arrow.to}, taking back up to {arrow.label} from {arrow.to}→{arrow.from}."
-      } else {
-        "): to {arrow.to}, with {arrow.label} spare in {arrow.from}→{arrow.to}."
-      }
-    )
-    else => panic("several arrows are highlighted")
+// Until the run ends, both panes show the route, and the student is offered every way to go on.
+fn Student.expect_true_route(self, screen: Screen) {
+  route = screen.route(@source())
+  visited = [@source()] + route.map(arrow => arrow.to)
+  for junction in screen.junctions {
+    expect (junction.style.color is :yellow) == visited.has(junction.name)
+  }
+
+  for pipe in screen.pipes {
+    expect (pipe.flow.style.color is :yellow) == pipe.spare.any(arrow => is_heavy(arrow))
+  }
+
+  arrows = screen.pipes.flat_map(pipe => pipe.spare).filter(arrow => arrow.has_head)
+  ways = arrows.filter(arrow => arrow.from == visited.last() and not visited.has(arrow.to))
+  highlighted = arrows.filter(arrow => arrow.style.reverse)
+  if visited.has(@sink()) or ways.is_empty() {
+    expect highlighted.is_empty() and screen.words.contains("dead end") == not visited.has(@sink())
+    return
+  }
+
+  expect highlighted.size == 1 and ways.has(highlighted[0])
+  Arrow { from, to, label, .. } = highlighted[0]
+  expect screen.words.contains(
+    if is_dashed(highlighted[0]) {
+      " of {ways.size}): to {to}, taking back up to {label} from {to}→{from}."
+    } else {
+      " of {ways.size}): to {to}, with {label} spare in {from}→{to}."
+    }
+  )
+
+  if screen.words.starts_with("Greed") {
+    expect screen.words.starts_with("Greed is stuck at {screen.net_sent(@source())},")
   }
 }
 
@@ -201,9 +230,15 @@ fn Student.expect_a_push(self, before: Screen, after: Screen, number: Int) {
   route = before.route(@source())
   amount = route.map(arrow => sight.numbers_in(arrow.label)[0]).min() else panic("it has no steps")
   path = in_words(@source(), route)
-  mark = if route.any(arrow => is_dashed(arrow)) { "," } else { "." }
-  expect before.words.starts_with("Path: {path} Enter pushes {amount}{mark}")
-  expect after.words.contains(" {number}. +{amount} along {path}")
+  losers = route.filter(arrow => is_dashed(arrow)).map(arrow => "{arrow.to}→{arrow.from}")
+  taking = match losers.size {
+    0 => ""
+    1 => ", taking {amount} back from {losers[0]}"
+    else => ", taking {amount} back from each of {losers.join(", ")}"
+  }
+
+  expect before.words.starts_with("Path: {path} Enter pushes {amount}{taking}.")
+  expect after.words.contains(" {number}. +{amount} along {path}{taking} ")
 
   // Rule 4.
   expect amount > 0 and after.net_sent(@source()) == before.net_sent(@source()) + amount
@@ -225,7 +260,7 @@ fn Student.play(edit self, seed: u32) {
     is_at_sink = screen.route(@source()).last()?.to == @sink()
     key: Str = if turn < 25 { keys[rng.below(keys.size)] } else if is_at_sink { "\r" } else { "f" }
     next = @press(key)
-    next.expect_true_offer()
+    if next.net_sent(@source()) < @best { @expect_true_route(next) }
     match key {
       "\r" | " " if is_at_sink => {
         @expect_a_push(screen, next, history.size)

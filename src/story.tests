@@ -12,6 +12,7 @@ fn status_after(commands: [Command], take network: Network = trap()) -> (Text, T
 
 test "the story of the greedy trap" {
   expect status_after([]) == ("Path: S", "Next (choice 1 of 2): to A, with 3 spare in S→A.")
+  expect status_after([:next_choice]).1 == "Next (choice 2 of 2): to B, with 2 spare in S→B."
   expect status_after([:greediest]) == ("Path: S → A → B → T", "Enter pushes 3.")
   expect status_after([:greediest, :confirm]).0
     == "Greed is stuck at 3, but a path that takes flow back can add more."
@@ -45,6 +46,8 @@ test "a network with no way through has an empty cut" {
 test "each pipe that loses flow is named" {
   expect taking_back(trap(), [back(4), forward(3), back(2)], 2)
     == ", taking 2 back from each of B→T, A→B"
+  expect taking_back(trap(), [back(4), back(2), back(0)], 1)
+    == ", taking 1 back from each of B→T, A→B, S→A"
 }
 
 // S → A → B → T, in a line.

@@ -128,7 +128,9 @@ test "a tall network scrolls too" {
   pipes = List.filled_by(40, i => Pipe { from: 0, to: 1, capacity: 10 + i })
   var class = Class.new(Network { names: ["S", "T"], pipes, source: 0, sink: 1 })
   expect not class.press("").text().contains(" 0/49 ")
+  expect class.press("").text().contains("more ↓,")
   expect class.press("j".repeat(20)).text().contains(" 0/49 ")
+  expect class.press("").text().contains("more ↑,")
   expect class.press("k".repeat(20) + up).text().contains(" 0/49 ")
 }
 
