@@ -34,6 +34,8 @@ pub type Board {
   claim @is_greed_stuck
     == (@run.final_cut() is none and not any path: List<Step> { is_forward_path(@run.flow, path) })
 
+  claim @choice == 0 or @choice < @run.choices().size
+
   // No command changes the network, or how it's laid out.
   claim every method {
     @run.flow.network == old @run.flow.network and @layout == old @layout
@@ -48,11 +50,16 @@ pub fn Board.new(take lesson: Lesson) -> Board {
 
 // The steps that could come next, in the order that they're drawn from top to bottom.
 pub fn Board.choices(self) -> List<Step> {
+  claim is_permutation(result, @run.choices())
+
   @run.choices().sorted_by(step => @layout.lanes[step.pipe])
 }
 
 // This is none at the sink, at a dead end, and once the run is over.
 pub fn Board.chosen(self) -> Step? {
+  claim (result is none) == (@run.final_cut() is not none or @run.choices().is_empty())
+  claim if result is some(step) { @run.choices().has(step) }
+
   if @run.final_cut() is none { @choices().get(@choice) } else { none }
 }
 
@@ -96,6 +103,11 @@ pub fn Board.play_on(edit self) {
     @run.flow == old @run.flow and (@run.is_at_sink() or @run.final_cut() is not none)
   }
 
+  // Once something has been taken back, it shows the path that f would.
+  claim if not (old @run).is_at_sink() and (old @run).pushes.any(push => push.takes_back()) {
+    if @run.outlook is :path(path) { @run.route == path }
+  }
+
   is_greedy = not @is_greed_stuck and not @run.pushes.any(push => push.takes_back())
   @perform(if @run.is_at_sink() { :confirm } else if is_greedy { :greediest } else { :shortest })
   if @run.final_cut() is not none { @pause() }
@@ -106,6 +118,8 @@ fn Board.perform(edit self, command: Command) {
   claim if command is :greediest and not old @is_greed_stuck {
     @run.is_at_sink() or @run.final_cut() is not none
   }
+
+  claim if command is :shortest and @run.outlook is :path(path) { @run.route == path }
 
   @scrolled_to = none
   match command {
@@ -136,5 +150,6 @@ fn Board.move_choice(edit self, by: Int) {
 fn Board.step_back(edit self) {
   last = @run.route.last() else return
   @run.shorten_route()
+  @choice = 0  // The old one may be past the end of the new choices.
   @choice = @choices().find(last) else panic("a route's step wasn't one of the choices")
 }

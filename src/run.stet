@@ -106,6 +106,7 @@ pub fn Run.clear_route(edit self) {
 // Makes the route a shortest path. It does nothing once the run is over.
 pub fn Run.find_shortest(edit self) {
   claim if @final_cut() is none { @is_at_sink() }
+  claim if @outlook is :path(path) { @route == path }
   claim is_same_but_for_route(self, old self)
 
   if @outlook is :path(path) { @route = path }
