@@ -98,7 +98,6 @@ fn place(network: Network, orders: Orders) -> Layout {
   var lane_count: Size = lanes.max().map(lane => lane + 1) else 0
   var reaches = List<Bar?>.filled(network.names.size, none)
   for index, pipe in network.pipes {
-    invariant reaches.size == network.names.size
     invariant every done in 0..index {
       reaches[network.pipes[done].from] is some(from)
         and from.top <= lanes[done] <= from.bottom

@@ -72,6 +72,8 @@ pub fn parse(text: Str, default_title: Str) -> Lesson {
   for index, line in text.trim_prefix("\u{feff}").lines() {
     invariant pipe_lines.map(pair => pair.1)
       == lines[..index].filter(earlier => is_pipe_line(earlier))
+
+    // The junctions so far are those that the lines so far declare.
     invariant declared.junctions.keys() == lines[..index].flat_map(earlier => names_on(earlier))
     invariant if declared.source is some(source) {
       has_line(lines, "source", declared.junctions.keys(), source)
@@ -99,6 +101,8 @@ pub fn parse(text: Str, default_title: Str) -> Lesson {
   var pipes = List<Pipe>(), total = 0
   for done, (line, content) in pipe_lines {
     invariant pipes.size == done
+
+    // Each pipe so far is what its line says.
     invariant every at, pipe in pipes {
       describes(pipe_lines[at].1, declared.junctions.keys(), pipe)
     }

@@ -84,7 +84,6 @@ pub fn greedy_path(flow: Flow) -> List<Step>? {
     }
   } by {
     prove every step in other { forward.has(step) }
-    prove every step in other { widths.has(flow.spare(step)) }
     prove every step in other {
       if passable == widths.size or flow.spare(step) < widths[passable] {
         passable > 0 and flow.spare(step) <= widths[passable - 1]
