@@ -92,6 +92,7 @@ pub fn Run.extend_route(edit self, step: Step) {
 }
 
 pub fn Run.shorten_route(edit self) {
+  claim @route == (old @route)[..max((old @route).size - 1, 0)]
   claim is_same_but_for_route(self, old self)
 
   _ = @route.pop()
