@@ -220,3 +220,10 @@ test "a cut that's too long to list is seen to be cut short, and its capacity is
   expect screen.lines().last_where(line => line.contains("S→T 100")) is some(last)
     and last.trim().ends_with("…")
 }
+
+test "a capacity of 15 that runs past the pane's edge isn't shown as 1" {
+  names: List<Text> = ["S", "Harbor", "B", "C", "D", "E", "T"]
+  pipes = List.filled_by(6, i => Pipe { from: i, to: i + 1, capacity: 15 })
+  var class = Class.new(Network { names, pipes, source: 0, sink: 6 })
+  expect class.press("").text().contains("─ 0/…│")
+}
