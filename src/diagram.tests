@@ -1,7 +1,7 @@
 import ./network { Pipe }
 import ./app { built_in_lessons }
 import ./samples { Sketch, least_cut, random_network, trap }
-import ./sight { Grid, Sight }
+import ./sight { Cell, Grid, Sight }
 
 fn drawn(run: Run, pane: Pane) -> Text { drawn_on(Layout.of(run.flow.network), run, pane) }
 
@@ -217,6 +217,33 @@ test "a scrolled pane shows its part of the whole picture" (seed: u32, left: u8,
       } else {
         expect cell.is_bar()
       }
+    }
+  }
+}
+
+// Whether a cell is part of a number or a name.
+fn is_writing(cell: Cell) -> Bool {
+  cell.text.is_empty() or not " ─━═╌╍·◀▶│█▒▄▀".contains(cell.text)
+}
+
+fn words_in(cells: [Cell]) -> List<Text> {
+  parts = cells.split_where(cell => not is_writing(cell))
+  parts.map(part => sight.text_of(part)).filter(word => not word.is_empty())
+}
+
+test "wherever a pane's edges fall, each number and name is whole or has a …" (seed: u32) {
+  network = random_network(seed, most_junctions: 5)
+  (layout, scale, pane) = (Layout.of(network), scales(network)[Int(seed) % 4], each(Pane.all))
+  var run = Run.new(network)
+  if run.find_greediest() { run.push() }
+  whole = whole_picture(run, layout, scale, pane)
+  true_words = whole.map(cells => words_in(cells))
+
+  for left in -20..whole[0].size {
+    var frame = Frame.new((20, whole.size))
+    Picture { run, layout, scale, origin: (-left, 0) }.draw(edit frame, pane)
+    for row, cells in sight.cells_of(frame) {
+      for word in words_in(cells) { expect word.contains("…") or true_words[row].has(word) }
     }
   }
 }
