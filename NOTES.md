@@ -22,6 +22,7 @@
 - Names are compared exactly, so two that only look alike are different junctions.
 - If any file has a mistake, the program names the first such file and one mistake in it, and exits with 1 before it opens the screen. Mistakes in pipes are found last.
 - If the list of the cut's pipes doesn't fit below the panes, it ends with …. The cut's capacity is still given, and all of its pipes are red.
+- A number or a name that runs past a pane's edge has … at that edge.
 - A network with no way through is finished from the start, with a flow of 0.
 - Automatic play is greedy until greed is stuck or something has been taken back, and uses shortest paths from then on. Any command that works on the run pauses it, and so does the help. It waits while another network is shown.
 - Each network keeps its run while another is shown. Nothing is saved at the end.

@@ -157,12 +157,8 @@ fn Picture.draw_arrow(self, edit frame: Frame, arrow: Arrow, is_half: Bool) {
   label = " {arrow.label} "
   room = min(end - start, if is_half { @scale.gap / 2 } else { @scale.gap })
   inset = 1 + (room - 1 - label.size) / 2
-  frame.put(
-    if points_right { end - inset - label.size } else { start + inset },
-    row,
-    label,
-    arrow.style,
-  )
+  label_start = if points_right { end - inset - label.size } else { start + inset }
+  put_words(edit frame, label_start, row, label, arrow.style)
   if arrow.has_head {
     frame.put(
       if points_right { end - 1 } else { start },
@@ -194,7 +190,19 @@ fn Picture.draw_bar(self, edit frame: Frame, junction: Size, bar: Bar, shown_pip
   name = @run.flow.network.names[junction]
   plate = Style { ..style, reverse: true, bold: true }
   frame.put(left, name_row, " ".repeat(width), plate)
-  frame.put(left + (width - tui.display_width(name)) / 2, name_row, name, plate)
+  put_words(edit frame, left + (width - tui.display_width(name)) / 2, name_row, name, plate)
+}
+
+// A word that runs past the pane's edge gets a … there, so that 15 isn't taken for 1.
+fn put_words(edit frame: Frame, column: Int, row: Int, text: Str, style: Style) {
+  frame.put(column, row, text, style)
+  var start = column
+  for word in text.split(' ') {
+    end = start + tui.display_width(word)
+    if start < 0 < end { frame.put(0, row, "…", style) }
+    if start < frame.columns < end { frame.put(frame.columns - 1, row, "…", style) }
+    start = end + 1
+  }
 }
 
 // A bar ends half a row early where it would otherwise run into the next one in its column.

@@ -192,6 +192,15 @@ test "the longest label leaves room to see the cut's double line without color" 
   expect_true_cut(Network { names: ["S", "T"], pipes, source: 0, sink: 1 })
 }
 
+// Whether a cell is part of a number or a name.
+fn is_writing(cell: Cell) -> Bool {
+  cell.text.is_empty() or not " ─━═╌╍·◀▶│█▒▄▀".contains(cell.text)
+}
+
+fn is_inside_word(cells: [Cell], edge: Int) -> Bool {
+  0 < edge < cells.size and is_writing(cells[edge - 1]) and is_writing(cells[edge])
+}
+
 // A bar's name moves to stay in sight, so in a bar only the names are compared.
 test "a scrolled pane shows its part of the whole picture" (seed: u32, left: u8, top: u8) {
   network = random_network(seed, most_junctions: 8)
@@ -207,8 +216,17 @@ test "a scrolled pane shows its part of the whole picture" (seed: u32, left: u8,
   for row, cells in sight.cells_of(frame) {
     for column, cell in cells {
       (plain, in_name) = (whole[y + row][x + column], named[y + row][x + column])
-      is_halved = (column == 0 and in_name.text == "")
-        or (column == cells.size - 1 and tui.display_width(in_name.text) == 2)
+      if cell.text == "…" {
+        // It stands where the edge parts a word.
+        expect (column == 0 and is_inside_word(named[y + row], x))
+          or (column == cells.size - 1 and is_inside_word(named[y + row], x + cells.size))
+        expect cell.style == in_name.style
+        continue
+      }
+
+      // A wide character may have lost its other half to a ….
+      is_halved = (in_name.text == "" and cells.get(column - 1)?.text == "…")
+        or (tui.display_width(in_name.text) == 2 and cells.get(column + 1)?.text == "…")
       if is_halved { continue }
       if not plain.is_bar() {
         expect cell == plain
@@ -219,11 +237,6 @@ test "a scrolled pane shows its part of the whole picture" (seed: u32, left: u8,
       }
     }
   }
-}
-
-// Whether a cell is part of a number or a name.
-fn is_writing(cell: Cell) -> Bool {
-  cell.text.is_empty() or not " ─━═╌╍·◀▶│█▒▄▀".contains(cell.text)
 }
 
 fn words_in(cells: [Cell]) -> List<Text> {
