@@ -227,3 +227,38 @@ test "a capacity of 15 that runs past the pane's edge isn't shown as 1" {
   var class = Class.new(Network { names, pipes, source: 0, sink: 6 })
   expect class.press("").text().contains("─ 0/…│")
 }
+
+const page_up = "\x1b[5~"
+const page_down = "\x1b[6~"
+
+// Separate ways from the source to the sink, each through `length` junctions with long names.
+fn separate_ways(count: Int, length: Int) -> Network {
+  var names: List<Text> = ["Reservoir", "Harbor"], pipes = List<Pipe>()
+  for way in 0..count {
+    for place in 0..length {
+      pipes.push(Pipe {
+        from: if place == 0 { 0 } else { names.size - 1 },
+        to: names.size,
+        capacity: 1,
+      })
+
+      names.push("Pumphouse{way}x{place}")
+    }
+
+    pipes.push(Pipe { from: names.size - 1, to: 1, capacity: 1 })
+  }
+
+  Network { names, pipes, source: 0, sink: 1 }
+}
+
+test "Page Down reaches the end of a long cut" {
+  var class = Class.new(separate_ways(12, 1))
+  _ = class.press("f\r".repeat(12))
+  expect class.press(page_down).text().contains("Reservoir→Pumphouse11x0 1.")
+}
+
+test "the end of a long path is in sight, with what Enter will do" {
+  var class = Class.new(separate_ways(1, 20), (80, 12))
+  screen = class.press("f").text()
+  expect screen.contains("→ Harbor") and screen.contains("Enter pushes 1.")
+}
