@@ -1,4 +1,5 @@
 // A Session runs the view with no terminal.
+import random
 import ./app { built_in_lessons }
 import ./lesson { Lesson }
 import ./network { Network, Pipe }
@@ -261,4 +262,47 @@ test "the end of a long path is in sight, with what Enter will do" {
   var class = Class.new(separate_ways(1, 20), (80, 12))
   screen = class.press("f").text()
   expect screen.contains("→ Harbor") and screen.contains("Enter pushes 1.")
+}
+
+// The words below the panes, without the summary of the keys or a scroll bar.
+fn words_below(frame: tui.Frame) -> List<Text> {
+  below = frame.text().cut_text("↑↓→← path").0.split_text("╯").last() else panic("it has no text")
+  below.replace("┃", " ").words().map(word => Text(word))
+}
+
+// Every word that Page Up and Page Down bring into sight.
+fn Class.read_all(edit self) -> Set<Text> {
+  var seen = Set<Text>()
+  for key in [page_up, page_down] {
+    var page = words_below(@press(""))
+    loop {
+      seen.extend(page)
+      next = words_below(@press(key))
+      if next == page { break }
+      page = next
+    }
+  }
+
+  seen
+}
+
+test "at any size, all of the words can be read, and the ones that matter are in sight" (
+  seed: u32,
+) {
+  var rng = random.new(seed)
+  count = 1 + rng.below(6)
+  network = separate_ways(count, 1 + rng.below(12 / count))
+  var class = Class.new(network, (40 + rng.below(50), 12 + rng.below(14)))
+  for keys in ["", "f", left, "f\r", "f\r".repeat(count), "u"] {
+    in_sight = words_below(class.press(keys))
+    board = class.app.board()
+    status = story.status(board)
+    urgent = if status.mood is :finished { status.headline } else { status.advice }
+    expect urgent.words().all(word => in_sight.has(word))
+
+    rest = board.run.pushes.map(push => story.push_text(push.value)).join(" ")
+    written = "{status.headline} {status.advice} {if rest.is_empty() { board.note } else { rest }}"
+    seen = class.read_all()
+    for word in written.words() { expect seen.has(word) }
+  }
 }
