@@ -21,7 +21,7 @@
 - Lines end with LF or CR LF. Any other line break between two words is refused, even in a comment, since it could hide a pipe. So is a name with a control character, and a file that isn't UTF-8.
 - Names are compared exactly, so two that only look alike are different junctions.
 - If any file has a mistake, the program names the first such file and one mistake in it, and exits with 1 before it opens the screen. Mistakes in pipes are found last.
-- If the list of the cut's pipes doesn't fit below the panes, it ends with …. The cut's capacity is still given, and all of its pipes are red.
+- If a path or the list of the cut's pipes doesn't fit below the panes, it scrolls together with the pushes. The end of the path, or the cut's capacity, is shown first.
 - A number or a name that runs past a pane's edge has … at that edge.
 - A network with no way through is finished from the start, with a flow of 0.
 - Automatic play is greedy until greed is stuck or something has been taken back, and uses shortest paths from then on. Any command that works on the run pauses it, and so does the help. It waits while another network is shown.

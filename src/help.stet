@@ -18,7 +18,7 @@ const explanation = """
   u r          undo a push, or restart
   n p          go to the next or the previous network
   h j k l      scroll a large network
-  PgUp PgDn    scroll the note or the list of pushes
+  PgUp PgDn    scroll the words below the panes
   q            quit
   """
 

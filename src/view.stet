@@ -6,7 +6,7 @@ import ./board { Board, Command }
 import ./diagram { Pane, Picture }
 import ./help
 import ./panes { Panes }
-import ./story { Mood }
+import ./story { Mood, Status }
 
 const bindings: List<(Key, Command)> = [
   (:up, :previous_choice),
@@ -135,24 +135,51 @@ table mood_color(mood: Mood) -> Color {
 
 fn narration(board: Board) {
   status = story.status(board)
-  ui.column(height: :fill, padding: (1, 0), () => {
-    ui.text(status.headline, style: Style { color: mood_color(status.mood), bold: true })
-    ui.text(status.advice)
-    if board.run.pushes.is_empty() { teachers_note(board) } else { push_log(board) }
-  })
-}
-
-fn teachers_note(board: Board) {
-  ui.scroll_list("note", 1, takes_focus: false, _ => ui.text(board.note, style: Style {
-    italic: true,
+  ui.column(height: :fill, padding: (1, 0), () => ui.with_size((columns, rows) => {
+    if rows_for(status.headline, columns) + rows_for(status.advice, columns) < rows {
+      status_text(status)
+      history(board)
+    } else {
+      status_and_history(board, status)
+    }
   }))
 }
 
-fn push_log(board: Board) {
-  pushes = board.run.pushes
-  ui.scroll_list("pushes", pushes.size, follows_end: true, takes_focus: false, index => {
-    push = pushes[index].value
-    color: Color = if push.takes_back() { :magenta } else { :cyan }
-    ui.text("{index + 1}. {story.push_text(push)}", style: Style { color })
+fn rows_for(text: Str, columns: Size) -> Size { tui.wrap([tui.Run { text }], columns).size }
+
+fn status_text(status: Status) {
+  ui.text(status.headline, style: Style { color: mood_color(status.mood), bold: true })
+  ui.text(status.advice)
+}
+
+// The pushes so far, or before the first one, the teacher's note.
+fn history(board: Board) {
+  has_pushes = not board.run.pushes.is_empty()
+  name = if has_pushes { "pushes" } else { "note" }
+  ui.scroll_list(name, history_size(board), follows_end: has_pushes, takes_focus: false, index => {
+    history_item(board, index)
+  })
+}
+
+fn history_size(board: Board) -> Size { max(board.run.pushes.size, 1) }
+
+fn history_item(board: Board, index: Int) {
+  if board.run.pushes.is_empty() { return ui.text(board.note, style: Style { italic: true }) }
+
+  push = board.run.pushes[index].value
+  color: Color = if push.takes_back() { :magenta } else { :cyan }
+  ui.text("{index + 1}. {story.push_text(push)}", style: Style { color })
+}
+
+// A status that leaves no room for the history scrolls with it. Each new status is scrolled to the
+// part that matters most, which is the start of the verdict or the end of a path.
+fn status_and_history(board: Board, status: Status) {
+  is_finished = status.mood is :finished
+  count = history_size(board)
+  (status_at, history_at) = if is_finished { (0, 1) } else { (count, 0) }
+  ui.component(status.headline + status.advice, () => {
+    ui.scroll_list("words", count + 1, follows_end: not is_finished, takes_focus: false, index => {
+      if index == status_at { status_text(status) } else { history_item(board, index - history_at) }
+    })
   })
 }

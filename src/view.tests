@@ -213,13 +213,12 @@ test "Page Up reaches pushes that have scrolled out of sight" {
   expect class.press("\x1b[5~".repeat(20)).text().contains(" 1. +1 along")
 }
 
-test "a cut that's too long to list is seen to be cut short, and its capacity is still given" {
+test "a cut that's too long to list at once has a scroll bar, and its capacity is in sight" {
   pipes = List.filled_by(30, _ => Pipe { from: 0, to: 1, capacity: 100 })
   var class = Class.new(Network { names: ["S", "T"], pipes, source: 0, sink: 1 })
   screen = class.press("f\r".repeat(30)).text()
   expect screen.contains("The flow is 3000 and the cut's capacity is 3000,")
-  expect screen.lines().last_where(line => line.contains("S→T 100")) is some(last)
-    and last.trim().ends_with("…")
+  expect screen.lines().any(line => line.contains("Full!") and line.ends_with("┃"))
 }
 
 test "a capacity of 15 that runs past the pane's edge isn't shown as 1" {
@@ -293,7 +292,7 @@ test "at any size, all of the words can be read, and the ones that matter are in
   count = 1 + rng.below(6)
   network = separate_ways(count, 1 + rng.below(12 / count))
   var class = Class.new(network, (40 + rng.below(50), 12 + rng.below(14)))
-  for keys in ["", "f", left, "f\r", "f\r".repeat(count), "u"] {
+  for keys in ["", "f", left, "f\r", "u", "f\r".repeat(count), "u"] {
     in_sight = words_below(class.press(keys))
     board = class.app.board()
     status = story.status(board)
