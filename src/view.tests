@@ -305,3 +305,17 @@ test "at any size, all of the words can be read, and the ones that matter are in
     for word in written.words() { expect seen.has(word) }
   }
 }
+
+test "long names don't push the total out of the header" {
+  names: List<Text> = ["Northern_Mountain_Reservoir_Intake", "Southern_Municipal_Treatment_Plant"]
+  pipes: List<Pipe> = [Pipe { from: 0, to: 1, capacity: 123 }, Pipe { from: 0, to: 1, capacity: 1 }]
+  var class = Class.new(Network { names, pipes, source: 0, sink: 1 })
+  expect class.press("g\r").text().lines()[0].trim().ends_with(": 123")
+}
+
+test "each of two panes that are side by side says that it hides pipes, and how to scroll" {
+  pipes = List.filled_by(30, _ => Pipe { from: 0, to: 1, capacity: 1 })
+  var class = Class.new(Network { names: ["S", "T"], pipes, source: 0, sink: 1 })
+  titles = class.press("").text().lines()[1]
+  expect titles.count("more ↓") == 2 and titles.count("h j k l") == 2
+}
