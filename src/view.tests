@@ -3,7 +3,7 @@ import random
 import ./app { built_in_lessons }
 import ./lesson { Lesson }
 import ./network { Network, Pipe }
-import ./samples { Sketch, back, forward, least_cut, trap }
+import ./samples { Sketch, back, forward, least_cut, random_network, trap }
 
 const up = "\x1b[A"
 const down = "\x1b[B"
@@ -318,4 +318,25 @@ test "each of two panes that are side by side says that it hides pipes, and how 
   var class = Class.new(Network { names: ["S", "T"], pipes, source: 0, sink: 1 })
   titles = class.press("").text().lines()[1]
   expect titles.count("more ↓") == 2 and titles.count("h j k l") == 2
+}
+
+// What's inside the panes' borders.
+fn pictures(frame: tui.Frame) -> List<Text> {
+  frame.text().lines().filter(line => line.starts_with("│")).map(line => Text(line))
+}
+
+test "at any size, the total is shown, and both panes point to all that they hide" (seed: u32) {
+  var rng = random.new(seed), network = random_network(seed, most_junctions: 6)
+  network.names[network.source] = "W".repeat(1 + rng.below(3) * rng.below(20))
+  var class = Class.new(network, (30 + rng.below(70), 12 + rng.below(14)))
+  _ = class.press("g\r")
+  header_line = class.press(each("", "a")).text().lines()[0]
+  expect header_line.trim().ends_with(": {class.app.board().run.flow.total}")
+
+  for (key, arrow) in [("l", "→"), ("j", "↓"), ("h", "←"), ("k", "↑")] {
+    before = class.press("")
+    if pictures(class.press(key)) == pictures(before) { continue }
+    borders = before.text().lines().filter(line => line.starts_with("╭"))
+    expect borders.sum(line => line.count(arrow)) == 2
+  }
 }
