@@ -72,13 +72,16 @@ fn header(app: App) {
   page = if app.boards.size > 1 { "{app.current + 1}/{app.boards.size}  " } else { "" }
   flow = board.run.flow
   (source, sink) = (flow.network.names[flow.network.source], flow.network.names[flow.network.sink])
-  ui.row(gap: 2, padding: (1, 0), style: Style { bold: true }, () => {
+  total = ": {flow.total}"
+  ui.row(padding: (1, 0), style: Style { bold: true }, () => {
     ui.label(page + board.title, width: :fill)
     if board.is_playing {
-      ui.label("Playing (a pauses)", style: Style { color: :yellow })
+      ui.label("  Playing (a pauses)", style: Style { color: :yellow })
     }
 
-    ui.label("Flow from {source} to {sink}: {flow.total}", style: Style { color: :cyan })
+    // If the row is too long, it's the names that are cut short, and not the total.
+    ui.label("  Flow from {source} to {sink}", style: Style { color: :cyan })
+    ui.label(total, style: Style { color: :cyan }, width: :fixed(total.size))
   })
 }
 
@@ -116,15 +119,22 @@ fn pane_panel(board: Board, panes: Panes, pane: Pane) {
     chosen: board.chosen(),
   }
 
-  hidden = panes.hidden_sides(cell)
-  hint = if hidden.is_empty() { "" } else { " · more {hidden}, scroll with h j k l" }
-  ui.panel("{pane_title(pane)}{hint}", width: :fit, height: :fit, () => {
+  title = with_hint(pane_title(pane), panes.hidden_sides(cell), panes.size.0)
+  ui.panel(title, width: :fit, height: :fit, () => {
     ui.canvas(
       width: :fixed(panes.size.0),
       height: :fixed(panes.size.1),
       (edit frame) => picture.draw(edit frame, pane),
     )
   })
+}
+
+// A title that's too long for its pane loses its end, so then the hint comes first.
+fn with_hint(title: Str, hidden_sides: Str, columns: Size) -> Text {
+  if hidden_sides.is_empty() { return title }
+  full = "{title} · more {hidden_sides}, scroll with h j k l"
+  has_room = tui.display_width(" {full} ") <= columns
+  if has_room { full } else { "more {hidden_sides}, h j k l · {title}" }
 }
 
 table mood_color(mood: Mood) -> Color {
