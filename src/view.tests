@@ -340,3 +340,9 @@ test "at any size, the total is shown, and both panes point to all that they hid
     expect borders.sum(line => line.count(arrow)) == 2
   }
 }
+
+test "when greed is stuck, g says so, and doesn't pass another path off as the greediest" {
+  var class = Class.new(trap())
+  expect class.press("g\r" + each("f", right) + "g").text().contains("Greed is stuck at 3")
+  expect class.press("\r").text().contains("Flow from S to T: 3")
+}
