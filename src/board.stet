@@ -3,7 +3,7 @@ import ./layout { Layout }
 import ./lesson { Lesson }
 import ./network { Step }
 import ./run { Run }
-import ./search { is_forward_path }
+import ./search { is_forward_path, is_no_wider }
 
 pub type Command =
   | previous_choice
@@ -69,10 +69,21 @@ pub fn Board.step_of_interest(self) -> Step? {
   Step { pipe: try cut.pipes.first(), is_back: false }
 }
 
+// The route is a widest forward path, or it's empty and there's no such path.
+spec fn shows_greediest(run: Run) -> Bool {
+  (run.route.is_empty() or is_forward_path(run.flow, run.route)) and every other: List<Step> {
+    if is_forward_path(run.flow, other) {
+      not run.route.is_empty()
+        and every step in run.route { is_no_wider(run.flow, other, run.flow.spare(step)) }
+    }
+  }
+}
+
 // What each command has to do to the flow. In particular, f and then Enter always raise it.
 spec fn has_effect(command: Command, before: Run, after: Run) -> Bool {
   match command {
     :confirm if before.is_at_sink() => after.flow.total > before.flow.total
+    :greediest => after.flow == before.flow and shows_greediest(after)
     :shortest => after.flow == before.flow and (after.is_at_sink() or after.final_cut() is not none)
     :undo => after.flow
       == if before.pushes.last() is some(last) { last.before } else { before.flow }
