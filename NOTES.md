@@ -24,6 +24,7 @@
 - If a path or the list of the cut's pipes doesn't fit below the panes, it scrolls together with the pushes. The end of the path, or the cut's capacity, is shown first.
 - A number or a name that runs past a pane's edge has … at that edge.
 - A network with no way through is finished from the start, with a flow of 0.
+- When greed is stuck, g clears the path, and the words say why.
 - Automatic play is greedy until greed is stuck or something has been taken back, and uses shortest paths from then on. Any command that works on the run pauses it, and so does the help. It waits while another network is shown.
 - Each network keeps its run while another is shown. Nothing is saved at the end.
 - The same file is always laid out in the same way.

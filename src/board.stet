@@ -2,8 +2,8 @@
 import ./layout { Layout }
 import ./lesson { Lesson }
 import ./network { Step }
-import ./run { Run }
-import ./search { is_forward_path, is_no_wider }
+import ./run { Run, shows_greediest }
+import ./search { is_forward_path }
 
 pub type Command =
   | previous_choice
@@ -69,16 +69,6 @@ pub fn Board.step_of_interest(self) -> Step? {
   Step { pipe: try cut.pipes.first(), is_back: false }
 }
 
-// The route is a widest forward path, or it's empty and there's no such path.
-spec fn shows_greediest(run: Run) -> Bool {
-  (run.route.is_empty() or is_forward_path(run.flow, run.route)) and every other: List<Step> {
-    if is_forward_path(run.flow, other) {
-      not run.route.is_empty()
-        and every step in run.route { is_no_wider(run.flow, other, run.flow.spare(step)) }
-    }
-  }
-}
-
 // What each command has to do to the flow. In particular, f and then Enter always raise it.
 spec fn has_effect(command: Command, before: Run, after: Run) -> Bool {
   match command {
@@ -142,7 +132,7 @@ fn Board.perform(edit self, command: Command) {
     // allow(slow-guard): checking the route once for each key costs nothing that a user would notice.
     :follow | :confirm => @run.extend_route(@chosen() else return)
     :clear_route => @run.clear_route()
-    :greediest => if not @run.find_greediest() { return }
+    :greediest => _ = @run.find_greediest()
     :shortest => @run.find_shortest()
     :undo => @run.undo()
     :restart => @run = Run.new(@run.flow.network)

@@ -3,7 +3,7 @@
 import ./cut { Cut, is_cut_of, limits_every_flow }
 import ./flow { Flow }
 import ./network { Amount, Network, Step }
-import ./search { Outlook, is_forward_path, is_outlook_of }
+import ./search { Outlook, is_forward_path, is_no_wider, is_outlook_of }
 
 pub data Push { path: List<Step>, amount: Amount, before: Flow }
 
@@ -113,15 +113,25 @@ pub fn Run.find_shortest(edit self) {
   if @outlook is :path(path) { @route = path }
 }
 
-// Makes the route the greediest path, and returns false if there's none.
+// The route is a widest forward path, or it's empty and there's no such path.
+pub spec fn shows_greediest(run: Run) -> Bool {
+  (run.route.is_empty() or is_forward_path(run.flow, run.route)) and every other: List<Step> {
+    if is_forward_path(run.flow, other) {
+      not run.route.is_empty()
+        and every step in run.route { is_no_wider(run.flow, other, run.flow.spare(step)) }
+    }
+  }
+}
+
+// Makes the route the greediest path. If there's none, it clears the route and returns false.
 pub fn Run.find_greediest(edit self) -> Bool {
   claim result == any path: List<Step> { is_forward_path(@flow, path) }
   claim if result { @is_at_sink() }
-  claim @route == (search.greedy_path(@flow) else old @route)
+  claim shows_greediest(self)
   claim is_same_but_for_route(self, old self)
 
-  @route = search.greedy_path(@flow) else return false
-  true
+  @route = search.greedy_path(@flow) else []
+  not @route.is_empty()
 }
 
 // Pushes all that the route has room for.
