@@ -1,4 +1,5 @@
 // One lesson as the class is working on it, and what each command does to it.
+import ./flow { Flow }
 import ./layout { Layout }
 import ./lesson { Lesson }
 import ./network { Step }
@@ -69,10 +70,23 @@ pub fn Board.step_of_interest(self) -> Step? {
   Step { pipe: try cut.pipes.first(), is_back: false }
 }
 
+// Each step of the path has lost as much room as the total has gained, and one of them has none
+// left. No other pipe has changed.
+spec fn is_pushed_along(before: Flow, path: [Step], after: Flow) -> Bool {
+  (every step in path {
+    after.spare(step) == before.spare(step) - (after.total - before.total)
+  })
+    and (any step in path { after.spare(step) == 0 })
+    and every pipe, amount in after.amounts {
+      amount == before.amounts[pipe] or any step in path { step.pipe == pipe }
+    }
+}
+
 // What each command has to do to the flow. In particular, f and then Enter always raise it.
 spec fn has_effect(command: Command, before: Run, after: Run) -> Bool {
   match command {
     :confirm if before.is_at_sink() => after.flow.total > before.flow.total
+      and is_pushed_along(before.flow, before.route, after.flow)
     :greediest => after.flow == before.flow and shows_greediest(after)
     :shortest => after.flow == before.flow and (after.is_at_sink() or after.final_cut() is not none)
     :undo => after.flow
@@ -85,6 +99,11 @@ spec fn has_effect(command: Command, before: Run, after: Run) -> Bool {
 // Does what the user asked. Any command takes over from a run that's playing by itself.
 pub fn Board.apply(edit self, command: Command) {
   claim has_effect(command, old @run, @run)
+
+  // The step that's taken is the one that was chosen.
+  claim if command is :follow | :confirm and (old self).chosen() is some(step) {
+    @run.route == old @run.route + [step]
+  }
 
   @is_playing = command is :play_or_pause and not @is_playing and @run.final_cut() is none
   @perform(command)
@@ -118,6 +137,10 @@ fn Board.perform(edit self, command: Command) {
   claim has_effect(command, old @run, @run)
   claim if command is :greediest and not old @is_greed_stuck {
     @run.is_at_sink() or @run.final_cut() is not none
+  }
+
+  claim if command is :follow | :confirm and (old self).chosen() is some(step) {
+    @run.route == old @run.route + [step]
   }
 
   claim if command is :shortest and @run.outlook is :path(path) { @run.route == path }
