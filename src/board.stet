@@ -4,7 +4,7 @@ import ./layout { Layout }
 import ./lesson { Lesson }
 import ./network { Step }
 import ./run { Run, shows_greediest }
-import ./search { is_forward_path }
+import ./search { is_forward_path, is_shortest_path }
 
 pub type Command =
   | previous_choice
@@ -88,7 +88,8 @@ spec fn has_effect(command: Command, before: Run, after: Run) -> Bool {
     :confirm if before.is_at_sink() => after.flow.total > before.flow.total
       and is_pushed_along(before.flow, before.route, after.flow)
     :greediest => after.flow == before.flow and shows_greediest(after)
-    :shortest => after.flow == before.flow and (after.is_at_sink() or after.final_cut() is not none)
+    :shortest => after.flow == before.flow
+      and (is_shortest_path(after.flow, after.route) or after.final_cut() is not none)
     :undo => after.flow
       == if before.pushes.last() is some(last) { last.before } else { before.flow }
     :restart => every amount in after.flow.amounts { amount == 0 }

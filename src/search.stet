@@ -5,9 +5,15 @@ import ./network { Network, Step }
 
 pub type Outlook = path(List<Step>) | cut(Cut)
 
+pub spec fn is_shortest_path(flow: Flow, path: [Step]) -> Bool {
+  flow.is_path(path) and every other: List<Step> {
+    if flow.is_path(other) { path.size <= other.size }
+  }
+}
+
 pub spec fn is_outlook_of(flow: Flow, outlook: Outlook) -> Bool {
   match outlook {
-    :path(steps) => flow.is_path(steps)
+    :path(steps) => is_shortest_path(flow, steps)
     :cut(cut) => is_cut_of(flow.network, cut) and cut.capacity == flow.total
   }
 }
@@ -139,9 +145,11 @@ fn explore(flow: Flow, steps: [Step]) -> Exploration {
     }
   }
 
-  // It only stops if these steps make no path.
+  // If these steps make any path, it finds one that's no longer.
   claim every other: List<Step> {
-    if flow.is_path(other) and every step in other { steps.has(step) } { result is :path(_) }
+    if flow.is_path(other) and every step in other { steps.has(step) } {
+      result is :path(path) and path.size <= other.size
+    }
   }
 
   network = flow.network
@@ -172,7 +180,34 @@ fn explore(flow: Flow, steps: [Step]) -> Exploration {
     depth += 1
   }
 
+  prove every other: List<Step> {
+    if flow.is_path(other) and every step in other { steps.has(step) } {
+      depth_of(visits, network.sink) <= other.size
+    }
+  } by {
+    is_never_ahead(flow, steps, visits, depth, other, other.size - 1)
+  }
+
   :path(trace_back(network, steps, visits))
+}
+
+// No route gets to a junction in fewer steps than the search did, as far as that has gone.
+proof fn is_never_ahead(
+  flow: Flow,
+  steps: [Step],
+  visits: [Visit?],
+  depth: Int,
+  route: [Step],
+  at: Int,
+) {
+  require flow.is_route(route), 0 <= at < route.size, every step in route { steps.has(step) }
+  require depth_of(visits, flow.network.source) == 0
+  require is_followed_below(flow.network, steps, visits, depth)
+  claim if at < depth {
+    0 <= depth_of(visits, flow.network.end_of(route[at])) <= at + 1
+  }
+
+  if at > 0 { is_never_ahead(flow, steps, visits, depth, route, at - 1) }
 }
 
 // A route that starts among the reached junctions, and has no step that leaves them, stays there.
@@ -231,6 +266,7 @@ fn visit_next_level(
 fn trace_back(network: Network, steps: [Step], visits: [Visit?]) -> List<Step> {
   proved require is_tree(network, steps, visits), visits[network.sink] is not none
   claim result.size > 0 and every step in result { steps.has(step) }
+  claim result.size == depth_of(visits, network.sink)
   claim network.start_of(result[0]) == network.source
   claim network.end_of(result[result.size - 1]) == network.sink
   claim every i in 1..result.size { network.start_of(result[i]) == network.end_of(result[i - 1]) }
@@ -289,11 +325,12 @@ spec fn is_tree(network: Network, steps: [Step], visits: [Visit?]) -> Bool {
     }
 }
 
-// Every step out of a junction that's less deep than `depth` leads to a visited one.
+// Every step out of a junction that's less deep than `depth` leads to one that has been
+// visited, and is at most a level deeper.
 spec fn is_followed_below(network: Network, steps: [Step], visits: [Visit?], depth: Int) -> Bool {
   every step in steps {
     if step.pipe < network.pipes.size and 0 <= depth_of(visits, network.start_of(step)) < depth {
-      depth_of(visits, network.end_of(step)) >= 0
+      0 <= depth_of(visits, network.end_of(step)) <= depth_of(visits, network.start_of(step)) + 1
     }
   }
 }
