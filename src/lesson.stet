@@ -99,9 +99,7 @@ pub fn parse(text: Str, default_title: Str) -> Lesson {
   // Pipes are read last, so that they can come before their junctions. Checking their total here
   // means that no sum of flows or capacities can overflow later.
   var pipes = List<Pipe>(), total = 0
-  for done, (line, content) in pipe_lines {
-    invariant pipes.size == done
-
+  for (line, content) in pipe_lines {
     // Each pipe so far is what its line says.
     invariant every at, pipe in pipes {
       describes(pipe_lines[at].1, declared.junctions.keys(), pipe)

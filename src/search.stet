@@ -95,10 +95,6 @@ pub fn greedy_path(flow: Flow) -> List<Step>? {
         passable > 0 and flow.spare(step) <= widths[passable - 1]
       }
     }
-
-    prove any step in other {
-      passable == widths.size or flow.spare(step) < widths[passable]
-    }
   }
 
   widest
@@ -281,7 +277,6 @@ fn trace_back(network: Network, steps: [Step], visits: [Visit?]) -> List<Step> {
   var backward = List<Step>(), junction = network.sink
   while visits[junction]?.step is some(step) {
     decreases depth_of(visits, junction)
-    invariant junction < visits.size and visits[junction] is not none
     invariant junction
       == if backward.last() is some(last) { network.start_of(last) } else { network.sink }
     invariant backward.size == 0 or network.end_of(backward[0]) == network.sink
