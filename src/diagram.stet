@@ -1,5 +1,6 @@
-// Draws a run as a picture, in either of its two panes. Each thing that's told by a color is also
-// told by its characters, for terminals and readers that don't have colors.
+// Draws a run as a picture, in either of its two panes. For terminals and readers that don't have
+// colors, the flow pane also tells the cut's pipes by their characters, and the spare pane the
+// route.
 import extra/tui { Frame, Style }
 import ./layout { Bar, Layout }
 import ./network { Network, Step }
