@@ -124,6 +124,16 @@ pub fn Board.play_on(edit self) {
     @run.flow == old @run.flow and (@run.is_at_sink() or @run.final_cut() is not none)
   }
 
+  // It shows the greediest path until greed is stuck or something has been taken back, and then a
+  // shortest one.
+  claim if not (old @run).is_at_sink() and @run.final_cut() is none {
+    if @is_greed_stuck or @run.pushes.any(push => push.takes_back()) {
+      is_shortest_path(@run.flow, @run.route)
+    } else {
+      shows_greediest(@run)
+    }
+  }
+
   // Once something has been taken back, it shows the path that f would.
   claim if not (old @run).is_at_sink() and (old @run).pushes.any(push => push.takes_back()) {
     if @run.outlook is :path(path) { @run.route == path }
@@ -145,6 +155,7 @@ fn Board.perform(edit self, command: Command) {
   }
 
   claim if command is :shortest and @run.outlook is :path(path) { @run.route == path }
+  claim if command is :greediest | :shortest { @run.pushes == old @run.pushes }
 
   @scrolled_to = none
   match command {

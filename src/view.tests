@@ -162,6 +162,20 @@ test "a plays the run: greed first, then taking back, and it stops at the cut" {
   expect not class.press(each("", "a")).text().contains("Playing")
 }
 
+test "a keeps to the widest path for as long as there is one, though another is shorter" {
+  pipes: List<Pipe> = [
+    Pipe { from: 0, to: 1, capacity: 1 },
+    Pipe { from: 0, to: 2, capacity: 9 },
+    Pipe { from: 2, to: 1, capacity: 5 },
+    Pipe { from: 2, to: 1, capacity: 4 },
+  ]
+
+  var class = Class.new(Network { names: ["S", "T", "A"], pipes, source: 0, sink: 1 })
+  _ = class.press("a")
+  class.wait(6)
+  expect class.app.board().run.pushes.map(push => push.amount) == [5, 4, 1]
+}
+
 test "a, or any other command, pauses it" {
   var class = Class.new(trap())
   _ = class.press("a")
