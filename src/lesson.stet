@@ -49,6 +49,11 @@ pub fn parse(text: Str, default_title: Str) -> Lesson {
     every at, pipe in result.network.pipes { describes(written[at], result.network.names, pipe) }
   }
 
+  // No line is skipped for not being understood, so a mistyped pipe can't go missing.
+  claim if succeeds {
+    every line in lines { is_known_line(line) }
+  }
+
   // The junctions are just those that are declared. No two are alike, and none begins with #.
   claim if succeeds {
     result.network.names == lines.flat_map(line => names_on(line))
@@ -72,6 +77,8 @@ pub fn parse(text: Str, default_title: Str) -> Lesson {
   for index, line in text.trim_prefix("\u{feff}").lines() {
     invariant pipe_lines.map(pair => pair.1)
       == lines[..index].filter(earlier => is_pipe_line(earlier))
+
+    invariant every earlier in lines[..index] { is_known_line(earlier) }
 
     // The junctions so far are those that the lines so far declare.
     invariant declared.junctions.keys() == lines[..index].flat_map(earlier => names_on(earlier))
@@ -124,6 +131,7 @@ fn has_line_break(line: Str) -> Bool {
 }
 
 fn Declarations.add(edit self, keyword: Str, words: [Str]) {
+  claim if succeeds { is_keyword(keyword) }
   claim if succeeds {
     @junctions.keys()
       == if declares_names(keyword) { old @junctions.keys() + words } else { old @junctions.keys() }
@@ -222,6 +230,14 @@ spec fn describes(line: [u8], names: [Text], pipe: Pipe) -> Bool {
 
 spec fn declares_names(keyword: [u8]) -> Bool {
   keyword == "source" or keyword == "sink" or keyword == "junctions"
+}
+
+spec fn is_keyword(word: [u8]) -> Bool { word == "title" or word == "note" or declares_names(word) }
+
+// A line that's blank, a comment or a pipe's, or that begins with a keyword.
+spec fn is_known_line(line: [u8]) -> Bool {
+  words = line.word_list()
+  words.is_empty() or words[0].starts_with("#") or is_pipe_line(line) or is_keyword(words[0])
 }
 
 spec fn names_on(line: [u8]) -> List<List<u8>> {
