@@ -82,24 +82,38 @@ spec fn is_pushed_along(before: Flow, path: [Step], after: Flow) -> Bool {
     }
 }
 
-// What each command has to do to the flow. In particular, f and then Enter always raise it.
+// What each command has to do to the run. In particular, f and then Enter always raise the flow.
 spec fn has_effect(command: Command, before: Run, after: Run) -> Bool {
   match command {
     :confirm if before.is_at_sink() => after.flow.total > before.flow.total
       and is_pushed_along(before.flow, before.route, after.flow)
+    :previous_choice | :next_choice | :play_or_pause => after == before
+    :step_back =>
+      after.flow == before.flow and after.route == before.route[..max(before.route.size - 1, 0)]
+    :clear_route => after.flow == before.flow and after.route.is_empty()
     :greediest => after.flow == before.flow and shows_greediest(after)
     :shortest => after.flow == before.flow
       and (is_shortest_path(after.flow, after.route) or after.final_cut() is not none)
     :undo => after.flow
       == if before.pushes.last() is some(last) { last.before } else { before.flow }
     :restart => every amount in after.flow.amounts { amount == 0 }
-    else => after.flow == before.flow
+    :follow | :confirm => after.flow == before.flow
+  }
+}
+
+// Up and Down move by one choice and wrap around, so either of them comes to every choice.
+spec fn moves_choice(command: Command, before: Int, after: Int, count: Int) -> Bool {
+  match command {
+    :next_choice if count > 0 => after == if before == count - 1 { 0 } else { before + 1 }
+    :previous_choice if count > 0 => after == if before == 0 { count - 1 } else { before - 1 }
+    else => true
   }
 }
 
 // Does what the user asked. Any command takes over from a run that's playing by itself.
 pub fn Board.apply(edit self, command: Command) {
   claim has_effect(command, old @run, @run)
+  claim moves_choice(command, old @choice, @choice, @run.choices().size)
 
   // The step that's taken is the one that was chosen.
   claim if command is :follow | :confirm and (old self).chosen() is some(step) {
@@ -146,6 +160,7 @@ pub fn Board.play_on(edit self) {
 
 fn Board.perform(edit self, command: Command) {
   claim has_effect(command, old @run, @run)
+  claim moves_choice(command, old @choice, @choice, @run.choices().size)
   claim if command is :greediest and not old @is_greed_stuck {
     @run.is_at_sink() or @run.final_cut() is not none
   }
