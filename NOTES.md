@@ -1,15 +1,7 @@
 # Notes
 
 ## Open questions about the spec
-- The spec gives no file format, so README.md defines one.
-- It doesn't say what "the greediest route" is. Here it's the widest path that only follows pipes forward.
-- It doesn't say whether a student chooses how much to push. Here a push always sends all that its path has room for.
-- Several cuts can limit the total equally. The one shown is the one nearest the source.
-- Should two names that look alike be refused? Here names are compared exactly, so a file that declares É both as one character and as two has two junctions that can't be told apart.
-- Should `note` and `title` be refused as names? Here they're allowed, so a mistyped pipe out of such a junction, like `note ->T 3`, is read as a note or a title.
-- Should "Greed is stuck" be said only of pushes that g found? Here it's said whenever no forward path is left, even if a student chose the paths and g would have done better.
-- Must the cut's two sides be clear without color? Here its pipes are, but a junction whose bar is too short for a █ or a ▒ shows its side only by color.
-- How small is "a small network"? Here there's no limit. Each push keeps a copy of the network for undo, so 2,000 pushes through 2,000 pipes take 130 MB.
+None.
 
 ## What must always hold
 1. No pipe carries more than its capacity, or less than nothing.
@@ -21,6 +13,11 @@
 
 ## Other rules that a user would notice
 - A path never visits a junction twice, and stops at the sink.
+- A push always sends all that its path has room for.
+- If several cuts limit the total equally, the one shown is the one nearest the source.
+- The cut's pipes are clear without color. Its two sides needn't be, and a junction whose bar is too short for a █ or a ▒ shows its side only by color.
+- A network's size has no limit. Each push keeps a copy of the network for undo, so 2,000 pushes through 2,000 pipes take 130 MB.
+- Names are compared exactly, even if they look alike. É as one character and É as two are different junctions.
 - A pipe from a junction to itself is refused, and so is one that names a junction that wasn't declared.
 - A comment is a whole line that begins with #. Several `note` lines are joined, and a file with no title is known by its name.
 - Lines end with LF or CR LF. Any other line break between two words is refused, even in a comment, since it could hide a pipe. So is a name with a control character, and a file that isn't UTF-8.
@@ -29,7 +26,7 @@
 - A number or a name that runs past a pane's edge has … at that edge.
 - On a terminal with fewer than 12 rows, the panes may be empty.
 - A network with no way through is finished from the start, with a flow of 0.
-- When greed is stuck, g clears the path, and the words say why.
+- Greed is stuck whenever only paths that take flow back are left, whoever chose the pushes. Then g clears the path, even one that's half chosen, and the words say why.
 - Automatic play is greedy until greed is stuck or something has been taken back, and uses shortest paths from then on. Any command that works on the run pauses it, and so does the help. It waits while another network is shown.
 - Each network keeps its run while another is shown. Nothing is saved at the end.
 - The same file is always laid out in the same way.
