@@ -1,5 +1,5 @@
 import random
-import ./samples { Sketch }
+import ./samples { Sketch, least_cut }
 
 const ends = "source S\nsink T\n"
 
@@ -210,3 +210,30 @@ test "a carriage return too many at the end of a line hides nothing, and is allo
 }
 
 test "no text makes the reader panic" (text: Text) { _ = mistake_in(each("", ends) + text) }
+
+test "the earliest wrong line is named, whether or not it's a pipe's" {
+  expect mistake_in(ends + "S -> X 3\nfoo") == (3, :unknown_junction)
+  expect mistake_in(ends + "S -> T three\nsink U") == (3, :bad_capacity)
+  expect mistake_in(ends + "foo\nS -> X 3") == (3, :unknown_line)
+  expect mistake_in(ends + "S -> T 9223372036854775807\nS -> T 1\nfoo") == (4, :too_large)
+}
+
+test "a name counts as declared on a later line, even one with a mistake of its own" {
+  start = "S -> A 3\nA -> T 3\n" + ends
+  expect mistake_in(start + "junctions B B A") == (5, :repeated_name)
+  expect mistake_in(start + "source A") == (5, :repeated_line)
+  expect mistake_in(start + "junctions B\rA") == (5, :stray_line_break)
+  expect mistake_in(start + "foo\njunctions A") == (5, :unknown_line)
+  expect mistake_in("S -> A 3\nsource S\nsink T A") == (3, :not_one_name)
+  expect least_cut(parse(start + "junctions B A", "").network) == 3
+}
+
+test "while the source or the sink line is missing, a pipe is blamed for all but its names" {
+  expect mistake_in("sink T\nS -> T 3") == (none, :no_source)
+  expect mistake_in("source S\nS -> T 3") == (none, :no_sink)
+  expect mistake_in("sink T\nsource -> T 3") == (none, :no_source)
+  expect mistake_in("sink T\nS -> T 3\nsorce S") == (3, :unknown_line)
+  expect mistake_in("sink T\nS -> T x") == (2, :bad_capacity)
+  expect mistake_in("sink T\nS -> S 3") == (2, :loop_pipe)
+  expect mistake_in("S -> T 9223372036854775807\nS -> T 1") == (2, :too_large)
+}
