@@ -183,7 +183,7 @@ const wrong_lines: List<(Text, Problem)> = [
   ("S -> T 1e3", :bad_capacity),
   ("S -> T ３", :bad_capacity),
   ("S -> T 18446744073709551617", :too_large),
-  ("junctions Z Z", :repeated_name),
+  ("junctions Y Y", :repeated_name),
   ("# The last pipe:\rS -> T 3", :stray_line_break),
   ("note Look.\u{b}S -> T 3", :stray_line_break),
   ("note Look.\u{c}S -> T 3", :stray_line_break),
@@ -236,4 +236,126 @@ test "while the source or the sink line is missing, a pipe is blamed for all but
   expect mistake_in("sink T\nS -> T x") == (2, :bad_capacity)
   expect mistake_in("sink T\nS -> S 3") == (2, :loop_pipe)
   expect mistake_in("S -> T 9223372036854775807\nS -> T 1") == (2, :too_large)
+}
+
+// A slow model of which lines are wrong. It judges each one by itself, from README.md's rules. A
+// line is given as its words.
+fn is_pipe(line: [Str]) -> Bool { line.get(1) == "->" and not line[0].starts_with("#") }
+
+fn begins_with(line: [Str], keyword: Str) -> Bool { line.first() == keyword and not is_pipe(line) }
+
+fn names_in(line: [Str]) -> List<Text> {
+  is_declaration = ["source", "sink", "junctions"].any(keyword => begins_with(line, keyword))
+  if is_declaration { line[1..].map(name => Text(name)) } else { [] }
+}
+
+fn missing_line(file: [List<Str>]) -> Problem? {
+  if not file.any(line => begins_with(line, "source")) { return :no_source }
+  if not file.any(line => begins_with(line, "sink")) { return :no_sink }
+  none
+}
+
+fn is_wrong_pipe(file: [List<Str>], at: Int) -> Bool {
+  [from, _, to, digits] = file[at] else return true
+  if from == to or digits.parse_digits(10) is none { return true }
+
+  pipes_so_far = file[..at + 1].filter(line => is_pipe(line) and line.size == 4)
+  total = pipes_so_far.sum(line => i128(line[3].parse_digits(10) else 0))
+  names = file.flat_map(line => names_in(line))
+  total > Int.max_value()
+    or (missing_line(file) is none and not (names.has(from) and names.has(to)))
+}
+
+fn is_wrong(file: [List<Str>], at: Int) -> Bool {
+  line = file[at]
+  if line.any(word => word.contains("\u{2028}")) { return true }
+  if line.is_empty() or line[0].starts_with("#") { return false }
+  if is_pipe(line) { return is_wrong_pipe(file, at) }
+
+  names_so_far = file[..at + 1].flat_map(earlier => names_in(earlier))
+  for name in names_in(line) {
+    if name.contains("->") or name.starts_with("#") { return true }
+    if names_so_far.count(other => other == name) > 1 { return true }
+  }
+
+  is_repeated = file[..at].any(earlier => begins_with(earlier, line[0]))
+  match line[0] {
+    "source" | "sink" => is_repeated or line.size != 2
+    "title" => is_repeated
+    "note" | "junctions" => false
+    else => true
+  }
+}
+
+// Any of these can be right or wrong, or make another line so, depending on the rest of the file.
+const mixed_lines: List<Text> = [
+  "",
+  "# junctions A",
+  "# A\u{2028}B",
+  "title A",
+  "note B",
+  "foo A",
+  "source S",
+  "source A",
+  "source",
+  "sink T",
+  "sink A B",
+  "junctions A",
+  "junctions B",
+  "junctions B B A",
+  "junctions #1 A->B A",
+  "junctions \u{2028}C A",
+  "junctions source",
+  "S -> T 3",
+  "S -> A 1",
+  "A -> B 2",
+  "B -> T 0",
+  "source -> T 1",
+  "junctions -> A 1",
+  "A -> A 1",
+  "S -> T x",
+  "A -> T",
+  "S -> T 9223372036854775806",
+]
+
+test "a file is refused at its earliest wrong line, or for a missing line, or else opens" (
+  seed: u32,
+) {
+  var rng = random.new(seed)
+  for _ in 0..30 {
+    var lines: List<Text> = ["source S", "sink T", "junctions A"]
+    lines.retain(_ => rng.below(5) > 0)
+    for _ in 0..rng.below(6) { lines.push(mixed_lines[rng.below(mixed_lines.size)]) }
+    rng.shuffle(edit lines)
+
+    file = lines.map(line => line.words().list())
+    mistake = mistake_in(lines.join("\n"))
+    match List.filled_by(file.size, at => at).first_where(at => is_wrong(file, at)) {
+      some(at) => expect mistake?.0 == at + 1
+      none => expect mistake?.0 is none and mistake?.1 == missing_line(file)
+    }
+  }
+}
+
+test "a teacher who removes each line that's named goes down the file, and loses no good line" (
+  sketch: Sketch,
+  seed: u32,
+) {
+  var rng = random.new(seed), lines = List<Text>(), planted = List<(Int, Problem)>()
+  for line in shuffled_lines(sketch.network(), seed) {
+    if rng.below(4) == 0 {
+      (wrong, problem) = wrong_lines[rng.below(wrong_lines.size)]
+      planted.push((lines.size, problem))
+      lines.push(wrong)
+    }
+
+    lines.push(line)
+  }
+
+  for (at, problem) in planted {
+    expect mistake_in(lines.join("\n")) == (at + 1, problem)
+    lines[at] = ""
+  }
+
+  expect mistake_in(lines.join("\n")) is none
 }
