@@ -10,6 +10,7 @@ None.
 4. Until the run ends there's a path to push along, whatever was chosen before, and every push raises the total.
 5. The spare pane tells the truth: each pipe offers its unused capacity forward, and what it carries backward.
 6. The network on the screen is the one in the teacher's file. A file with a mistake is refused, and never guessed at.
+7. A file with mistakes is refused at the earliest wrong line, and no good line is blamed.
 
 ## Other rules that a user would notice
 - A path never visits a junction twice, and stops at the sink.
@@ -21,7 +22,9 @@ None.
 - A pipe from a junction to itself is refused, and so is one that names a junction that wasn't declared.
 - A comment is a whole line that begins with #. Several `note` lines are joined, and a file with no title is known by its name.
 - Lines end with LF or CR LF. Any other line break between two words is refused, even in a comment, since it could hide a pipe. So is a name with a control character, and a file that isn't UTF-8.
-- If any file has a mistake, the program names the first such file and one mistake in it, and exits with 1 before it opens the screen. Mistakes in pipes are found last.
+- If any file has a mistake, the program names the first such file, and exits with 1 before it opens the screen. A file that isn't UTF-8 is refused as a whole, with no line.
+- A name counts as declared if it's on any `source`, `sink` or `junctions` line, even a later one with a mistake of its own. Of two lines that clash, the later is the wrong one.
+- While the source or the sink line is missing, no pipe is blamed for an undeclared name. The earliest other mistake is named, or else the missing line. A line that's there but wrong, such as a bare `source`, isn't missing.
 - If a path or the list of the cut's pipes doesn't fit below the panes, it scrolls together with the pushes. The end of the path, or the cut's capacity, is shown first.
 - A number or a name that runs past a pane's edge has … at that edge.
 - On a terminal with fewer than 12 rows, the panes may be empty.

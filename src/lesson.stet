@@ -40,6 +40,10 @@ type Declarations {
   // A line that begins with a junction's name is never a comment.
   claim every name in @junctions.keys() { not name.starts_with("#") }
 
+// A pipe as its line gives it. Its junctions may be declared further down.
+data NamedPipe { from: Text, to: Text, capacity: Amount }
+
+// Fails at the earliest line that has a mistake, or else for a line that's missing.
 pub fn parse(text: Str, default_title: Str) -> Lesson {
   // There's one pipe for each pipe's line, in order, and it's what that line says.
   spec lines = text.trim_prefix("\u{feff}").lines()
@@ -73,10 +77,12 @@ pub fn parse(text: Str, default_title: Str) -> Lesson {
     has_line(lines, "sink", result.network.names, result.network.sink)
   }
 
-  var declared = Declarations {}, pipe_lines = List<(Size, Text)>()
-  for index, line in text.trim_prefix("\u{feff}").lines() {
-    invariant pipe_lines.map(pair => pair.1)
-      == lines[..index].filter(earlier => is_pipe_line(earlier))
+  file = text.trim_prefix("\u{feff}").lines()
+  known_names = names_anywhere(file)
+  var declared = Declarations {}, named_pipes = List<NamedPipe>(), total = 0
+  for index, line in file {
+    // Each pipe so far is what its line says.
+    invariant are_written_as(named_pipes, lines[..index].filter(earlier => is_pipe_line(earlier)))
 
     invariant every earlier in lines[..index] { is_known_line(earlier) }
 
@@ -94,7 +100,14 @@ pub fn parse(text: Str, default_title: Str) -> Lesson {
     words = line.words().list()
     if words.is_empty() or words[0].starts_with("#") { continue }
     if words.get(1) == "->" {
-      pipe_lines.push((index + 1, line))
+      pipe = parse_pipe(line, known_names) catch problem {
+        fail Mistake { line: index + 1, problem }
+      }
+
+      // Checking the total here means that no sum of flows or capacities can overflow later.
+      total = total.checked_add(pipe.capacity)
+        else fail Mistake { line: index + 1, problem: :too_large }
+      named_pipes.push(pipe)
     } else {
       declared.add(words[0], words[1..]) catch problem { fail Mistake { line: index + 1, problem } }
     }
@@ -103,18 +116,11 @@ pub fn parse(text: Str, default_title: Str) -> Lesson {
   source = declared.source else fail Mistake { line: none, problem: :no_source }
   sink = declared.sink else fail Mistake { line: none, problem: :no_sink }
 
-  // Pipes are read last, so that they can come before their junctions. Checking their total here
-  // means that no sum of flows or capacities can overflow later.
-  var pipes = List<Pipe>(), total = 0
-  for (line, content) in pipe_lines {
-    // Each pipe so far is what its line says.
-    invariant every at, pipe in pipes {
-      describes(pipe_lines[at].1, declared.junctions.keys(), pipe)
-    }
+  var pipes = List<Pipe>()
+  for named in named_pipes {
+    invariant every at, pipe in pipes { describes(written[at], declared.junctions.keys(), pipe) }
 
-    pipe = declared.parse_pipe(content) catch problem { fail Mistake { line, problem } }
-    total = total.checked_add(pipe.capacity) else fail Mistake { line, problem: :too_large }
-    pipes.push(pipe)
+    pipes.push(declared.numbered(named))
   }
 
   Lesson {
@@ -122,6 +128,26 @@ pub fn parse(text: Str, default_title: Str) -> Lesson {
     note: declared.notes.join(" "),
     network: Network { names: declared.junctions.keys(), pipes, source, sink },
   }
+}
+
+// The names on every source, sink and junctions line, even one that has a mistake of its own. It's
+// none while the source or the sink line is missing, since that line might declare any name.
+fn names_anywhere(lines: [Str]) -> Set<Text>? {
+  var names = Set<Text>(), has_source = false, has_sink = false
+  for line in lines {
+    words = line.words().list()
+    if words.is_empty() or words.get(1) == "->" { continue }
+    match words[0] {
+      "source" => has_source = true
+      "sink" => has_sink = true
+      "junctions" => {}
+      else => continue
+    }
+
+    for name in words[1..] { names.add(name) }
+  }
+
+  if has_source and has_sink { names } else { none }
 }
 
 // Some editors start a new line at these. The teacher would see a pipe on a line of its own, where
@@ -196,16 +222,25 @@ fn is_invisible(char: Char) -> Bool {
   char.is_space() or unicode.is_default_ignorable(char) or unicode.char_width(char) == 0
 }
 
-fn Declarations.parse_pipe(self, line: Str) -> Pipe {
-  claim if succeeds { describes(line, @junctions.keys(), result) }
+fn parse_pipe(line: Str, known_names: Set<Text>?) -> NamedPipe {
+  claim if succeeds { is_written_as(result, line) }
 
-  [from_name, "->", to_name, digits] = line.words().list() else fail Problem.bad_pipe
-  from = @junctions.get(from_name) else fail Problem.unknown_junction
-  to = @junctions.get(to_name) else fail Problem.unknown_junction
+  [from, "->", to, digits] = line.words().list() else fail Problem.bad_pipe
+  if known_names is some(names) and not (names.has(from) and names.has(to)) {
+    fail Problem.unknown_junction
+  }
+
   if from == to { fail Problem.loop_pipe }
   if not digits.bytes.all(digit => digit.is_digit()) { fail Problem.bad_capacity }
   capacity: Amount = digits.to_int() else fail Problem.too_large
-  Pipe { from, to, capacity }
+  NamedPipe { from, to, capacity }
+}
+
+// For a file that has no mistakes, once all of it has been read.
+fn Declarations.numbered(self, pipe: NamedPipe) -> Pipe {
+  from = @junctions.get(pipe.from) else panic("a pipe starts at a name that wasn't declared")
+  to = @junctions.get(pipe.to) else panic("a pipe ends at a name that wasn't declared")
+  Pipe { from, to, capacity: pipe.capacity }
 }
 
 // The rest says what a file means, for the claims above.
@@ -214,6 +249,18 @@ fn Declarations.parse_pipe(self, line: Str) -> Pipe {
 spec fn is_pipe_line(line: [u8]) -> Bool {
   words = line.word_list()
   words.size >= 2 and words[1] == "->" and not words[0].starts_with("#")
+}
+
+spec fn is_written_as(pipe: NamedPipe, line: [u8]) -> Bool {
+  words = line.word_list()
+  words.size == 4
+    and words[0] == pipe.from
+    and words[2] == pipe.to
+    and parsed_int(words[3]) == pipe.capacity
+}
+
+spec fn are_written_as(pipes: [NamedPipe], lines: [Str]) -> Bool {
+  pipes.size == lines.size and every at, pipe in pipes { is_written_as(pipe, lines[at]) }
 }
 
 // Whether a line has this pipe's two names and its capacity, and nothing else.
