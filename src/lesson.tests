@@ -359,3 +359,16 @@ test "a teacher who removes each line that's named goes down the file, and loses
 
   expect mistake_in(lines.join("\n")) is none
 }
+
+test "a junction can't be called note or title, and the line that declares it is named" {
+  expect mistake_in(ends + "junctions note\nS -> note 3\nnote ->T 3")?.0 == 3
+  expect mistake_in("source title\nsink T")?.0 == 1
+  expect mistake_in("S -> note 3\nsource S\nsink note")?.0 == 3
+}
+
+test "names that are only like those, and the other keywords, are allowed" {
+  text = "source source\nsink sink\njunctions Note notes\n"
+    + "source -> Note 2\nNote -> notes 2\nnotes -> sink 2"
+  expect least_cut(parse(text, "").network) == 2
+  expect is_name_accepted(each("junctions", "Title", "titles", "footnote"), each(Role.all))
+}
