@@ -58,6 +58,15 @@ pub fn parse(text: Str, default_title: Str) -> Lesson {
     every line in lines { is_known_line(line) }
   }
 
+  // Nor is a line that begins with a junction's name ever taken for prose, however it goes on.
+  claim if succeeds {
+    every line in lines {
+      every name in result.network.names {
+        if is_first_word(name, line) { shapes_network(line) }
+      }
+    }
+  }
+
   // The junctions are just those that are declared. No two are alike, and none begins with #.
   claim if succeeds {
     result.network.names == lines.flat_map(line => names_on(line))
@@ -285,6 +294,16 @@ spec fn is_keyword(word: [u8]) -> Bool { word == "title" or word == "note" or de
 spec fn is_known_line(line: [u8]) -> Bool {
   words = line.word_list()
   words.is_empty() or words[0].starts_with("#") or is_pipe_line(line) or is_keyword(words[0])
+}
+
+spec fn is_first_word(word: [u8], line: [u8]) -> Bool {
+  line.word_list().size > 0 and line.word_list()[0] == word
+}
+
+// A line that gives a pipe or declares junctions.
+spec fn shapes_network(line: [u8]) -> Bool {
+  words = line.word_list()
+  is_pipe_line(line) or (words.size > 0 and declares_names(words[0]))
 }
 
 spec fn names_on(line: [u8]) -> List<List<u8>> {
