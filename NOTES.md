@@ -11,6 +11,7 @@ None.
 5. The spare pane tells the truth: each pipe offers its unused capacity forward, and what it carries backward.
 6. The network on the screen is the one in the teacher's file. A file with a mistake is refused, and never guessed at.
 7. A file with mistakes is refused at the earliest wrong line, and no good line is blamed.
+8. Every file that opened before opens as the same network, unless it has a junction called `note` or `title`.
 
 ## Other rules that a user would notice
 - A path never visits a junction twice, and stops at the sink.
@@ -20,6 +21,7 @@ None.
 - A network's size has no limit. Each push keeps a copy of the network for undo, so 2,000 pushes through 2,000 pipes take 130 MB.
 - Names are compared exactly, even if they look alike. É as one character and É as two are different junctions.
 - A pipe from a junction to itself is refused, and so is one that names a junction that wasn't declared.
+- `source`, `sink` and `junctions` are allowed as names. So with a junction called `junctions`, a mistyped pipe such as `junctions -T 3` declares the junctions `-T` and `3`, which the picture then shows.
 - A comment is a whole line that begins with #. Several `note` lines are joined, and a file with no title is known by its name.
 - Lines end with LF or CR LF. Any other line break between two words is refused, even in a comment, since it could hide a pipe. So is a name with a control character, and a file that isn't UTF-8.
 - If any file has a mistake, the program names the first such file, and exits with 1 before it opens the screen. A file that isn't UTF-8 is refused as a whole, with no line.

@@ -15,6 +15,7 @@ pub table Problem  | message: Str {
   unknown_junction | "this pipe names a junction that no source, sink or junctions line declares"
   bad_name         | "a junction's name can't contain -> or a control character"
   comment_name     | "a junction's name can't begin with #, and a comment needs a line of its own"
+  keyword_name     | "a junction can't be called note or title, since a mistyped pipe from it would be read as a note or a title"
   invisible_name   | "a junction's name has to begin with a character that can be seen"
   repeated_name    | "this line declares a junction that's already declared"
   repeated_line    | "there can only be one title, one source and one sink"
@@ -37,8 +38,9 @@ type Declarations {
   // A junction's number is the position of its name.
   claim every at, entry in @junctions.entry_list() { entry.value == at }
 
-  // A line that begins with a junction's name is never a comment.
+  // A line that begins with a junction's name is never a comment, a note or a title.
   claim every name in @junctions.keys() { not name.starts_with("#") }
+  claim every name in @junctions.keys() { name != "note" and name != "title" }
 
 // A pipe as its line gives it. Its junctions may be declared further down.
 data NamedPipe { from: Text, to: Text, capacity: Amount }
@@ -220,9 +222,11 @@ fn Declarations.add_junction(edit self, name: Str) -> Size {
 
 // A pipe's line begins with a name, so a name mustn't begin with anything that's skipped there: the
 // # of a comment, or a byte-order mark. Other invisible characters would hide a name on the screen.
+// Anything may follow note or title, so a mistyped pipe from either wouldn't be noticed.
 fn problem_with_name(name: Str) -> Problem? {
   if name.contains("->") or name.chars.any(c => c.is_unsafe_to_print()) { return :bad_name }
   if name.starts_with("#") { return :comment_name }
+  if name is "note" | "title" { return :keyword_name }
   if name.char_list().first() is some(first) and is_invisible(first) { return :invisible_name }
   none
 }

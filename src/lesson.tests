@@ -138,7 +138,7 @@ test "a name that's made of awkward parts is refused, or else read as it was wri
 }
 
 test "ordinary names are accepted, in any script" {
-  name = each("A", "a", "7", "C#", "a-b", "-", ">", "note", "Étang", "E\u{301}", "泉", "❤\u{fe0f}")
+  name = each("A", "a", "7", "C#", "a-b", "-", ">", "notes", "Étang", "E\u{301}", "泉", "❤\u{fe0f}")
   expect is_name_accepted(name, each(Role.all))
 }
 
@@ -274,7 +274,7 @@ fn is_wrong(file: [List<Str>], at: Int) -> Bool {
 
   names_so_far = file[..at + 1].flat_map(earlier => names_in(earlier))
   for name in names_in(line) {
-    if name.contains("->") or name.starts_with("#") { return true }
+    if name.contains("->") or name.starts_with("#") or name is "note" | "title" { return true }
     if names_so_far.count(other => other == name) > 1 { return true }
   }
 
@@ -306,6 +306,9 @@ const mixed_lines: List<Text> = [
   "junctions #1 A->B A",
   "junctions \u{2028}C A",
   "junctions source",
+  "junctions note A",
+  "sink title",
+  "note -> T 1",
   "S -> T 3",
   "S -> A 1",
   "A -> B 2",
@@ -361,9 +364,9 @@ test "a teacher who removes each line that's named goes down the file, and loses
 }
 
 test "a junction can't be called note or title, and the line that declares it is named" {
-  expect mistake_in(ends + "junctions note\nS -> note 3\nnote ->T 3")?.0 == 3
-  expect mistake_in("source title\nsink T")?.0 == 1
-  expect mistake_in("S -> note 3\nsource S\nsink note")?.0 == 3
+  expect mistake_in(ends + "junctions note\nS -> note 3\nnote ->T 3") == (3, :keyword_name)
+  expect mistake_in("source title\nsink T") == (1, :keyword_name)
+  expect mistake_in("S -> note 3\nsource S\nsink note") == (3, :keyword_name)
 }
 
 test "names that are only like those, and the other keywords, are allowed" {
