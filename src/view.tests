@@ -360,3 +360,36 @@ test "when greed is stuck, g says so, and doesn't pass another path off as the g
   expect class.press("g\r" + each("f", right) + "g").text().contains("Greed is stuck at 3")
   expect class.press("\r").text().contains("Flow from S to T: 3")
 }
+
+const make_it_taller = "Make the terminal taller to see the network."
+
+fn Class.built_in(size: (Int, Int) = (80, 24)) -> Class {
+  Class { app: App.new(built_in_lessons()), session: ui.Session.new(size) }
+}
+
+test "a terminal that's too short for the panes says so, and they return once there's room" {
+  var class = Class.built_in((80, 11))
+  start = class.press("").text()
+  expect start.lines()[1].trim() == make_it_taller
+  expect not start.contains("╭") and not start.contains("h j k l")
+
+  pushed = class.press("g\r").text()
+  expect pushed.contains("Flow from S to T: 3") and pushed.contains("Greed is stuck at 3")
+
+  class.session.resize((80, 24))
+  tall = class.press("").text()
+  expect tall.contains("╭ Flow / capacity") and tall.contains("╭ Spare capacity")
+  expect tall.lines()[2].starts_with("│ ███━━━━━━ 3/3 +3 ━━━━━━▶███")  // S→A
+  expect not tall.contains(make_it_taller)
+}
+
+test "one row of the picture is enough for the panes, stacked or side by side" {
+  (columns, rows, picture_lines) = each((80, 12, 2), (200, 9, 1))
+  var class = Class.built_in((columns, rows))
+  frame = class.press("")
+  expect pictures(frame).size == picture_lines and pictures(frame).join("").count(" S ") == 2
+  expect not frame.text().contains(make_it_taller)
+
+  class.session.resize((columns, rows - 1))
+  expect class.press("").text().contains(make_it_taller)
+}
