@@ -393,3 +393,32 @@ test "one row of the picture is enough for the panes, stacked or side by side" {
   class.session.resize((columns, rows - 1))
   expect class.press("").text().contains(make_it_taller)
 }
+
+test "at any height, both panes show some of the picture, or else a line asks for room" (
+  seed: u32,
+) {
+  var rng = random.new(seed)
+  network = if seed % 8 == 0 {
+    Network { names: ["S", "T"], pipes: [], source: 0, sink: 1 }
+  } else {
+    random_network(seed, most_junctions: 6)
+  }
+
+  columns = 20 + rng.below(180)
+  var class = Class.new(network), has_had_room = false
+  for rows in 5..=14 {
+    class.session.resize((columns, rows))
+    frame = class.press(["", "g", "\r", "j", "l"][rng.below(5)])
+    screen = frame.text()
+    asks_for_room = screen.words().list().join(" ").contains(make_it_taller)
+    if asks_for_room {
+      expect not screen.contains("╭") and not screen.contains("h j k l")
+      expect rows < 12 and not has_had_room
+    } else {
+      expect screen.count("╭") == 2 and pictures(frame).sum(line => line.count("│")) >= 4
+      has_had_room = true
+    }
+
+    expect screen.lines()[0].trim().ends_with(": {class.app.board().run.flow.total}")
+  }
+}
