@@ -12,6 +12,7 @@ None.
 6. The network on the screen is the one in the teacher's file. A file with a mistake is refused, and never guessed at.
 7. A file with mistakes is refused at the earliest wrong line, and no good line is blamed.
 8. Every file that opened before opens as the same network, unless it has a junction called `note` or `title`.
+9. The screen never says to scroll a pane that has no room to show anything.
 
 ## Other rules that a user would notice
 - A path never visits a junction twice, and stops at the sink.
@@ -29,7 +30,7 @@ None.
 - While the source or the sink line is missing, no pipe is blamed for an undeclared name. The earliest other mistake is named, or else the missing line. A line that's there but wrong, such as a bare `source`, isn't missing.
 - If a path or the list of the cut's pipes doesn't fit below the panes, it scrolls together with the pushes. The end of the path, or the cut's capacity, is shown first.
 - A number or a name that runs past a pane's edge has … at that edge.
-- On a terminal with fewer than 12 rows, the panes may be empty.
+- When the panes have no room for a single row of the picture, `Make the terminal taller to see the network.` takes their place, and wraps if it has to. That's below 12 rows if they're stacked, and below 9 if they're side by side. The header, the words and the keys still work.
 - A network with no way through is finished from the start, with a flow of 0.
 - Greed is stuck whenever only paths that take flow back are left, whoever chose the pushes. Then g clears the path, even one that's half chosen, and the words say why.
 - Automatic play is greedy until greed is stuck or something has been taken back, and uses shortest paths from then on. Any command that works on the run pauses it, and so does the help. It waits while another network is shown.

@@ -95,7 +95,9 @@ fn both_panes(edit board: Board, panes: Panes) {
     if ui.is_pressed(:char(key)) { board.scrolled_to = panes.scrolled(focus(board, panes), by) }
   }
 
-  if panes.is_side_by_side {
+  if panes.size.1 == 0 {
+    ui.text("Make the terminal taller to see the network.")
+  } else if panes.is_side_by_side {
     ui.row(height: :fit, () => for pane in Pane.all { pane_panel(board, panes, pane) })
   } else {
     for pane in Pane.all { pane_panel(board, panes, pane) }
