@@ -80,7 +80,7 @@ test "the note and the pushes are listed" {
 }
 
 test "n and p go through the lessons, and each keeps its run" {
-  var class = Class { app: App.new(built_in_lessons()), session: ui.Session.new((80, 24)) }
+  var class = Class.built_in()
   expect class.press("g\rn").text().contains("2/4  The bottleneck in the middle")
   expect class.press("pp").text().contains("4/4  The waterworks")
   expect class.press("n").text().contains("Flow from S to T: 3")
@@ -421,4 +421,30 @@ test "at any height, both panes show some of the picture, or else a line asks fo
 
     expect screen.lines()[0].trim().ends_with(": {class.app.board().run.flow.total}")
   }
+}
+
+const backspace = "\x7f"
+
+test "p goes to the previous lesson, and n to the next" {
+  var class = Class.built_in()
+  for (key, page) in [("p", " 4/4 "), ("p", " 3/4 "), ("n", " 4/4 ")] {
+    expect class.press(key).text().starts_with(page)
+  }
+}
+
+test "Backspace steps back, and keeps the pushes" {
+  var class = Class.built_in()
+  lines = class.press("g\rf" + backspace).text().lines().map(line => Text(line.trim()))
+  expect lines[0].ends_with("Flow from S to T: 3") and lines.has("Path: S → B ⇢ A")
+}
+
+test "j scrolls down, and k back up" {
+  var class = Class.built_in((80, 12))
+  start = class.press("").text()
+  expect start.count("more ↓,") == 2
+  for (key, hint) in [("j", "more ↓↑,"), ("j", "more ↑,"), ("k", "more ↓↑,")] {
+    expect class.press(key).text().count(hint) == 2
+  }
+
+  expect class.press("k").text() == start
 }
