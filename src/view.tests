@@ -448,3 +448,64 @@ test "j scrolls down, and k back up" {
 
   expect class.press("k").text() == start
 }
+
+// README.md's table of keys, written out apart from the view's own.
+const documented_commands: List<(Text, Command)> = [
+  (up, :previous_choice),
+  (down, :next_choice),
+  (right, :follow),
+  (left, :step_back),
+  (backspace, :step_back),
+  (escape, :clear_route),
+  ("\r", :confirm),
+  (" ", :confirm),
+  ("g", :greediest),
+  ("f", :shortest),
+  ("a", :play_or_pause),
+  ("u", :undo),
+  ("r", :restart),
+]
+
+// These only scroll, or do nothing.
+const harmless_keys: List<Text> = ["h", "j", "k", "l", page_up, page_down, "x", "R", "\t"]
+
+test "in any order, each key gives the command that README.md says, to just the lesson that's shown" (
+  seed: u32,
+) {
+  var rng = random.new(seed), class = Class.built_in()
+  var boards = copy class.app.boards, page = 0
+  for _ in 0..40 {
+    match rng.below(8) {
+      0 => {
+        (key, next_page) = if rng.below(2) == 0 { ("n", page + 1) } else { ("p", page + 3) }
+        _ = class.press(key)
+        page = next_page % 4
+      }
+      1 => _ = class.press(harmless_keys[rng.below(harmless_keys.size)])
+      2 => {
+        // Most keys only differ once there are pushes.
+        _ = class.press("f\r")
+        boards[page].apply(:shortest)
+        boards[page].apply(:confirm)
+      }
+      else => {
+        (key, command) = documented_commands[rng.below(documented_commands.size)]
+        _ = class.press(key)
+        boards[page].apply(command)
+      }
+    }
+
+    expect class.app.current == page and not class.app.is_help_open and not class.session.has_quit()
+    for index, board in class.app.boards {
+      expect board.run == boards[index].run and board.choice == boards[index].choice
+      expect board.is_playing == boards[index].is_playing
+    }
+  }
+}
+
+test "each of h j k l scrolls to its own edge of the picture, and to no other" {
+  (key, hint) = each(("h", "more ↓↑→,"), ("j", "more ←↑→,"), ("k", "more ←↓→,"), ("l", "more ←↓↑,"))
+  var class = Class.new(separate_ways(12, 6), (80, 16))
+  expect class.press("h".repeat(20) + "k".repeat(20) + "lj").text().count("more ←↓↑→,") == 2
+  expect class.press(key.repeat(20)).text().count(hint) == 2
+}
