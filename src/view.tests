@@ -509,3 +509,49 @@ test "each of h j k l scrolls to its own edge of the picture, and to no other" {
   expect class.press("h".repeat(20) + "k".repeat(20) + "lj").text().count("more ←↓↑→,") == 2
   expect class.press(key.repeat(20)).text().count(hint) == 2
 }
+
+// Lets time pass with no key pressed, and gives a timer the chance to fire in every tenth of a
+// second.
+fn Class.watch(edit self, time: Duration) -> Text {
+  for _ in 0..time.ms() / 100 {
+    @session.advance(100ms)
+    _ = @press("")
+  }
+
+  @press("").text()
+}
+
+test "automatic play takes six seconds over the first lesson" {
+  var class = Class.built_in(), now = 0s
+  _ = class.press("a")
+  for (time, total, words) in [
+    (1.4s, 0, "Path: S"),
+    (1.6s, 0, "Path: S → A → B → T"),
+    (2.9s, 0, "Path: S → A → B → T"),
+    (3.1s, 3, "Greed is stuck at 3, but a path that takes flow back can add more."),
+    (5.9s, 3, "Path: S → B ⇢ A → T"),
+    (6.1s, 5, "Full! The flow is 5 and the cut's capacity is 5, so no flow is larger."),
+  ] {
+    lines = class.watch(time - now).lines().map(line => Text(line.trim()))
+    now = time
+    expect lines[0].ends_with("Flow from S to T: {total}") and lines.has(words)
+    expect lines[0].contains("Playing") == (total < 5)
+  }
+}
+
+test "in any run, each beat comes 1.5 seconds after the last one, or after a" (sketch: Sketch) {
+  var class = Class.new(sketch.network())
+  _ = class.press("a")
+  class.session.advance(700ms)
+  _ = class.press("a")  // What was left of this beat mustn't shorten the next one.
+  _ = class.press("a")
+  while class.app.board().is_playing {
+    var expected = copy class.app.board()
+    for (time, is_due) in [(1499ms, false), (1ms, true)] {
+      class.session.advance(time)
+      _ = class.press("")
+      if is_due { expected.play_on() }
+      expect class.app.board().run == expected.run
+    }
+  }
+}
