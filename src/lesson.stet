@@ -55,7 +55,7 @@ pub fn parse(text: Str, default_title: Str) -> Lesson {
     every at, pipe in result.network.pipes { describes(written[at], result.network.names, pipe) }
   }
 
-  // No line is skipped for not being understood, so a mistyped pipe can't go missing.
+  // No line is skipped for not being understood.
   claim if succeeds {
     every line in lines { is_known_line(line) }
   }
