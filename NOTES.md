@@ -4,22 +4,25 @@
 None.
 
 ## What must always hold
-1. No pipe carries more than its capacity, or less than nothing.
+1. No pipe carries more than the capacity shown, or less than nothing.
 2. Every junction between the source and the sink passes on exactly what it receives.
 3. The run ends only when the flow equals the capacity of the displayed cut, and then no flow could be larger.
 4. Until the run ends there's a path to push along, whatever was chosen before, and every push raises the total.
 5. The spare pane tells the truth: each pipe offers its unused capacity forward, and what it carries backward.
-6. The network on the screen is the one in the teacher's file. A file with a mistake is refused, and never guessed at.
+6. The network on the screen is the one in the teacher's file, apart from the capacities that were changed with e, and the header says `(changed)` just while any differs. A file with a mistake is refused, and never guessed at.
 7. A file with mistakes is refused at the earliest wrong line, and no good line is blamed.
 8. Every file that opened before opens as the same network, unless it has a junction called `note` or `title`.
 9. The screen never says to scroll a pane that has no room to show anything.
+10. After a change of capacity, the total is what it was before, or the most that the changed network can carry, whichever is less.
+11. The total is the listed pushes, less what the listed changes lost.
+12. Nothing flows into the source or out of the sink.
 
 ## Other rules that a user would notice
 - A path never visits a junction twice, and stops at the sink.
 - A push always sends all that its path has room for.
 - If several cuts limit the total equally, the one shown is the one nearest the source.
 - The cut's pipes are clear without color. Its two sides needn't be, and a junction whose bar is too short for a █ or a ▒ shows its side only by color.
-- A network's size has no limit. Each push keeps a copy of the network for undo, so 2,000 pushes through 2,000 pipes take 130 MB.
+- A network's size has no limit. Each push or change keeps a copy of the network for undo, so 2,000 pushes through 2,000 pipes take 130 MB.
 - Names are compared exactly, even if they look alike. É as one character and É as two are different junctions.
 - A pipe from a junction to itself is refused, and so is one that names a junction that wasn't declared.
 - `source`, `sink` and `junctions` are allowed as names. So with a junction called `junctions`, a mistyped pipe such as `junctions -T 3` declares the junctions `-T` and `3`, which the picture then shows.
@@ -33,6 +36,16 @@ None.
 - When the panes have no room for a single row of the picture, `Make the terminal taller to see the network.` takes their place, and wraps if it has to. That's below 12 rows if they're stacked, and below 9 if they're side by side. The header, the words and the keys still work.
 - A network with no way through is finished from the start, with a flow of 0.
 - Greed is stuck whenever only paths that take flow back are left, whoever chose the pushes. Then g clears the path, even one that's half chosen, and the words say why.
-- Automatic play is greedy until greed is stuck or something has been taken back, and uses shortest paths from then on. Any command that works on the run pauses it, and so does the help. It waits while another network is shown.
-- Each network keeps its run while another is shown. Nothing is saved at the end.
-- The same file is always laid out in the same way.
+- Automatic play is greedy until greed is stuck or a push has taken something back, and uses shortest paths from then on. A change never counts as taking back. Any command that works on the run pauses it, and so do e and the help. It waits while another network is shown.
+- Each network keeps its run and its changes while another is shown. Nothing is saved at the end.
+- The same file is always laid out in the same way. A change keeps the order of the junctions and pipes, though the gaps grow or shrink to fit the numbers.
+- e's question starts at the first red pipe, or else at pipe 1, counting in the file's order. With no pipes, e does nothing.
+- While the question is open, it takes the place of the path or the verdict, the line of keys gives its keys, and no next step is highlighted. Only its own keys, scrolling, help and quitting work.
+- Going to another pipe wraps around, clears what's typed, and brings that pipe into sight.
+- Enter with nothing typed, or with the same capacity, closes the question as Esc does. Zeros in front of a number are ignored.
+- If the capacities would add up to more than a file's may, Enter says `That capacity is too large.`, and keeps what's typed. The message stays until that's edited, or the pipe is left.
+- A change clears the path. It alters no flow if the pipe's flow still fits, and otherwise leaves the pipe exactly full.
+- An excess is rerouted to the pipe's far end, shortest path first. Such a path may pass through the source or the sink. Flow that only went round a loop is taken back, and counts as rerouted.
+- What can't be rerouted is lost, from the pipes that brought it from the source and carried it on to the sink. The same keys always give the same result.
+- A change is numbered among the pushes, with what was rerouted and lost only if there was an excess.
+- r and o empty the list, so neither can be undone.
