@@ -79,10 +79,10 @@ pub fn Flow.open_steps(self) -> List<Step> {
   steps
 }
 
-// A route starts at the source, has room in every step, and visits no junction twice.
-pub spec fn Flow.is_route(self, steps: [Step]) -> Bool {
+// A route has room in every step, and visits no junction twice.
+pub spec fn Flow.is_route_from(self, start: Int, steps: [Step]) -> Bool {
   (every step in steps { @is_open(step) })
-    and (steps.size == 0 or @network.start_of(steps[0]) == @network.source)
+    and (steps.size == 0 or @network.start_of(steps[0]) == start)
     and (every i in 1..steps.size { @network.start_of(steps[i]) == @network.end_of(steps[i - 1]) })
     and every last in 0..steps.size {
       every first in 0..=last {
@@ -91,9 +91,16 @@ pub spec fn Flow.is_route(self, steps: [Step]) -> Bool {
     }
 }
 
-// A path is a route that has reached the sink.
+// A path is a route that has reached its goal.
+pub spec fn Flow.is_path_between(self, start: Int, goal: Int, steps: [Step]) -> Bool {
+  @is_route_from(start, steps) and steps.size > 0 and @network.end_of(steps[steps.size - 1]) == goal
+}
+
+// Unless their ends are given, they start at the source, and the goal is the sink.
+pub spec fn Flow.is_route(self, steps: [Step]) -> Bool { @is_route_from(@network.source, steps) }
+
 pub spec fn Flow.is_path(self, steps: [Step]) -> Bool {
-  @is_route(steps) and steps.size > 0 and @network.end_of(steps[steps.size - 1]) == @network.sink
+  @is_path_between(@network.source, @network.sink, steps)
 }
 
 // The most that all of these steps have room for.

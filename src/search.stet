@@ -1,5 +1,5 @@
 // Finds a path that has room, or else the cut that shows why there's none.
-import ./cut { Cut, enters, is_cut_of, is_met_when_full, leaves, splits }
+import ./cut { Cut, enters, is_cut_of, is_met_when_full, leaves }
 import ./flow { Flow }
 import ./network { Network, Step }
 
@@ -22,7 +22,7 @@ pub spec fn is_outlook_of(flow: Flow, outlook: Outlook) -> Bool {
 pub fn outlook(flow: Flow) -> Outlook {
   claim is_outlook_of(flow, result)
 
-  match explore(flow, flow.open_steps()) {
+  match explore_to_sink(flow, flow.open_steps()) {
     :path(steps) => :path(steps)
     :stopped(is_near) => {
       prove every pipe, each_pipe in flow.network.pipes {
@@ -103,7 +103,7 @@ pub fn greedy_path(flow: Flow) -> List<Step>? {
 pub fn has_forward_path(flow: Flow) -> Bool {
   claim result == any path: List<Step> { is_forward_path(flow, path) }
 
-  explore(flow, flow.open_steps().filter(step => not step.is_back)) is :path(_)
+  explore_to_sink(flow, flow.open_steps().filter(step => not step.is_back)) is :path(_)
 }
 
 fn path_as_wide_as(flow: Flow, steps: [Step], width: Int) -> List<Step>? {
@@ -119,55 +119,68 @@ fn path_as_wide_as(flow: Flow, steps: [Step], width: Int) -> List<Step>? {
     }
   }
 
-  :path(path) = explore(flow, steps.filter(step => flow.spare(step) >= width)) else return none
+  :path(path) =
+    explore_to_sink(flow, steps.filter(step => flow.spare(step) >= width)) else return none
   path
 }
 
 // `stopped` says which junctions were reached.
-type Exploration = path(List<Step>) | stopped(List<Bool>)
+pub type Exploration = path(List<Step>) | stopped(List<Bool>)
 
-// How a junction was first reached. The source has no step.
+// How a junction was first reached. The start has no step.
 type Visit { depth: Size, step: Step? }
 
-// Searches breadth first from the source, using only these steps.
-fn explore(flow: Flow, steps: [Step]) -> Exploration {
+fn explore_to_sink(flow: Flow, steps: [Step]) -> Exploration {
+  proved require every step in steps { flow.is_open(step) }
+
+  explore(flow, steps, flow.network.source, flow.network.sink)
+}
+
+// Searches breadth first from `start` to `goal`, using only these steps.
+pub fn explore(flow: Flow, steps: [Step], start: Size, goal: Size) -> Exploration {
+  proved require start < flow.network.names.size, goal < flow.network.names.size, start != goal
   proved require every step in steps { flow.is_open(step) }
   claim terminates
   claim never panics
   claim match result {
-    :path(path) => flow.is_path(path) and every step in path { steps.has(step) }
-    :stopped(is_reached) => splits(flow.network, is_reached) and every step in steps {
-      if is_reached[flow.network.start_of(step)] { is_reached[flow.network.end_of(step)] }
-    }
+    :path(path) => flow.is_path_between(start, goal, path)
+      and every step in path { steps.has(step) }
+    :stopped(is_reached) => is_reached.size == flow.network.names.size
+      and is_reached[start]
+      and not is_reached[goal]
+      and every step in steps {
+        if is_reached[flow.network.start_of(step)] { is_reached[flow.network.end_of(step)] }
+      }
   }
 
   // If these steps make any path, it finds one that's no longer.
   claim every other: List<Step> {
-    if flow.is_path(other) and every step in other { steps.has(step) } {
+    if flow.is_path_between(start, goal, other) and every step in other { steps.has(step) } {
       result is :path(path) and path.size <= other.size
     }
   }
 
   network = flow.network
   var visits = List<Visit?>.filled(network.names.size, none), depth: Size = 0
-  visits[network.source] = Visit { depth: 0, step: none }
-  while visits[network.sink] is none {
+  visits[start] = Visit { depth: 0, step: none }
+  while visits[goal] is none {
     decreases visits.count(visit => visit is none)
 
     // Each level has at least one junction, so the depth can't overflow.
     invariant depth + visits.count(visit => visit is none) < visits.size
 
-    // The visits so far lead back to the source, and only the deepest have steps left to follow.
-    invariant is_tree(network, steps, visits), is_followed_below(network, steps, visits, depth)
+    // The visits so far lead back to the start, and only the deepest have steps left to follow.
+    invariant is_tree(network, steps, start, visits),
+      is_followed_below(network, steps, visits, depth)
 
-    if not visit_next_level(network, steps, edit visits, depth) {
+    if not visit_next_level(network, steps, start, edit visits, depth) {
       is_reached = visits.map(visit => visit is not none)
       prove every other: List<Step> {
-        if flow.is_path(other) and every step in other { steps.has(step) } {
-          is_reached[network.sink]
+        if flow.is_path_between(start, goal, other) and every step in other { steps.has(step) } {
+          is_reached[goal]
         }
       } by {
-        stays_among_reached(flow, is_reached, other, other.size - 1)
+        stays_among_reached(flow, is_reached, start, other, other.size - 1)
       }
 
       return :stopped(is_reached)
@@ -177,63 +190,70 @@ fn explore(flow: Flow, steps: [Step]) -> Exploration {
   }
 
   prove every other: List<Step> {
-    if flow.is_path(other) and every step in other { steps.has(step) } {
-      depth_of(visits, network.sink) <= other.size
+    if flow.is_path_between(start, goal, other) and every step in other { steps.has(step) } {
+      depth_of(visits, goal) <= other.size
     }
   } by {
-    is_never_ahead(flow, steps, visits, depth, other, other.size - 1)
+    is_never_ahead(flow, steps, start, visits, depth, other, other.size - 1)
   }
 
-  :path(trace_back(network, steps, visits))
+  :path(trace_back(network, steps, start, goal, visits))
 }
 
 // No route gets to a junction in fewer steps than the search did, as far as that has gone.
 proof fn is_never_ahead(
   flow: Flow,
   steps: [Step],
+  start: Size,
   visits: [Visit?],
   depth: Int,
   route: [Step],
   at: Int,
 ) {
-  require flow.is_route(route), 0 <= at < route.size, every step in route { steps.has(step) }
-  require depth_of(visits, flow.network.source) == 0
+  require flow.is_route_from(start, route),
+    0 <= at < route.size,
+    every step in route { steps.has(step) }
+  require depth_of(visits, start) == 0
   require is_followed_below(flow.network, steps, visits, depth)
   claim if at < depth {
     0 <= depth_of(visits, flow.network.end_of(route[at])) <= at + 1
   }
 
-  if at > 0 { is_never_ahead(flow, steps, visits, depth, route, at - 1) }
+  if at > 0 {
+    is_never_ahead(flow, steps, start, visits, depth, route, at - 1)
+  }
 }
 
 // A route that starts among the reached junctions, and has no step that leaves them, stays there.
-proof fn stays_among_reached(flow: Flow, is_reached: [Bool], route: [Step], at: Int) {
-  require flow.is_route(route), 0 <= at < route.size
-  require is_reached.size == flow.network.names.size, is_reached[flow.network.source]
+proof fn stays_among_reached(flow: Flow, is_reached: [Bool], start: Size, route: [Step], at: Int) {
+  require flow.is_route_from(start, route), 0 <= at < route.size
+  require is_reached.size == flow.network.names.size, is_reached[start]
   require every step in route {
     if is_reached[flow.network.start_of(step)] { is_reached[flow.network.end_of(step)] }
   }
 
   claim is_reached[flow.network.end_of(route[at])]
 
-  if at > 0 { stays_among_reached(flow, is_reached, route, at - 1) }
+  if at > 0 { stays_among_reached(flow, is_reached, start, route, at - 1) }
 }
 
 // Visits the junctions that are one step on from those at `depth`. Returns whether there were any.
 fn visit_next_level(
   network: Network,
   steps: [Step],
+  start: Size,
   edit visits: List<Visit?>,
   depth: Size,
 ) -> Bool {
-  proved require is_tree(network, steps, visits), is_followed_below(network, steps, visits, depth)
+  proved require is_tree(network, steps, start, visits),
+    is_followed_below(network, steps, visits, depth)
   proved require every visit in visits {
     if visit is some(seen) { seen.depth <= depth }
   }
 
   proved require depth < visits.size
   claim never panics
-  claim is_tree(network, steps, visits), is_followed_below(network, steps, visits, depth + 1)
+  claim is_tree(network, steps, start, visits), is_followed_below(network, steps, visits, depth + 1)
   claim every visit in visits {
     if visit is some(seen) { seen.depth <= depth + 1 }
   }
@@ -246,7 +266,8 @@ fn visit_next_level(
 
   var has_grown = false
   for step in steps {
-    invariant is_tree(network, steps, visits), is_followed_below(network, steps, visits, depth)
+    invariant is_tree(network, steps, start, visits),
+      is_followed_below(network, steps, visits, depth)
 
     end = network.end_of(step)
     if visits[network.start_of(step)]?.depth == depth and visits[end] is none {
@@ -258,13 +279,19 @@ fn visit_next_level(
   has_grown
 }
 
-// Returns the steps by which the sink was reached.
-fn trace_back(network: Network, steps: [Step], visits: [Visit?]) -> List<Step> {
-  proved require is_tree(network, steps, visits), visits[network.sink] is not none
+// Returns the steps by which the goal was reached.
+fn trace_back(
+  network: Network,
+  steps: [Step],
+  start: Size,
+  goal: Size,
+  visits: [Visit?],
+) -> List<Step> {
+  proved require is_tree(network, steps, start, visits), start != goal, visits[goal] is not none
   claim result.size > 0 and every step in result { steps.has(step) }
-  claim result.size == depth_of(visits, network.sink)
-  claim network.start_of(result[0]) == network.source
-  claim network.end_of(result[result.size - 1]) == network.sink
+  claim result.size == depth_of(visits, goal)
+  claim network.start_of(result[0]) == start
+  claim network.end_of(result[result.size - 1]) == goal
   claim every i in 1..result.size { network.start_of(result[i]) == network.end_of(result[i - 1]) }
 
   // The depths rise, so no junction comes twice.
@@ -273,13 +300,12 @@ fn trace_back(network: Network, steps: [Step], visits: [Visit?]) -> List<Step> {
       and depth_of(visits, network.end_of(step)) == i + 1
   }
 
-  spec length = depth_of(visits, network.sink)
-  var backward = List<Step>(), junction = network.sink
+  spec length = depth_of(visits, goal)
+  var backward = List<Step>(), junction = goal
   while visits[junction]?.step is some(step) {
     decreases depth_of(visits, junction)
-    invariant junction
-      == if backward.last() is some(last) { network.start_of(last) } else { network.sink }
-    invariant backward.size == 0 or network.end_of(backward[0]) == network.sink
+    invariant junction == if backward.last() is some(last) { network.start_of(last) } else { goal }
+    invariant backward.size == 0 or network.end_of(backward[0]) == goal
     invariant every i in 1..backward.size {
       network.end_of(backward[i]) == network.start_of(backward[i - 1])
     }
@@ -301,11 +327,11 @@ spec fn depth_of(visits: [Visit?], junction: Int) -> Int {
   if visits.get(junction) is some(some(visit)) { visit.depth } else { -1 }
 }
 
-// Each visited junction but the source was reached by one of `steps`, from the level before it.
-spec fn is_tree(network: Network, steps: [Step], visits: [Visit?]) -> Bool {
+// Each visited junction but the start was reached by one of `steps`, from the level before it.
+spec fn is_tree(network: Network, steps: [Step], start: Int, visits: [Visit?]) -> Bool {
   visits.size == network.names.size
     and (every step in steps { step.pipe < network.pipes.size })
-    and depth_of(visits, network.source) == 0
+    and depth_of(visits, start) == 0
     and every junction, visit in visits {
       if visit is some(seen) {
         if seen.step is some(step) {
@@ -314,7 +340,7 @@ spec fn is_tree(network: Network, steps: [Step], visits: [Visit?]) -> Bool {
             and seen.depth > 0
             and depth_of(visits, network.start_of(step)) == seen.depth - 1
         } else {
-          junction == network.source
+          junction == start
         }
       }
     }

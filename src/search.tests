@@ -67,3 +67,11 @@ test "after any pushes, the greedy path is a widest forward one" (sketch: Sketch
     _ = flow.push(paths[Int(pick) % paths.size])
   }
 }
+
+test "a search can run between any two junctions, and may pass through the source" {
+  var flow = Flow.new(trap())
+  _ = flow.push([forward(0), forward(3)])  // S → A → T
+  expect explore(flow, flow.open_steps(), 1, 3) == :path([back(3), forward(2)])
+  expect explore(flow, [back(0), forward(1)], 2, 3) == :path([back(0), forward(1)])
+  expect explore(flow, [back(0), forward(4)], 2, 3) == :stopped([true, false, true, false])
+}
