@@ -1,5 +1,5 @@
-// How much each pipe carries, and the one way to change that: a push along a path.
-import ./network { Amount, Network, Pipe, Step }
+// How much each pipe carries, and the ways to change that, each of which keeps it a flow.
+import ./network { Amount, Network, Pipe, Step, is_resized }
 
 pub type Flow {
   pub readonly network: Network,
@@ -21,6 +21,11 @@ pub type Flow {
   // The total is what leaves the source, and all of it arrives at the sink.
   claim net_sent(@network.pipes, @amounts, @network.source) == @total
   claim net_sent(@network.pipes, @amounts, @network.sink) == -@total
+
+  // Nothing flows into the source, or out of the sink.
+  claim every index, pipe in @network.pipes {
+    if pipe.to == @network.source or pipe.from == @network.sink { @amounts[index] == 0 }
+  }
 
 pub spec fn carried(amounts: [Amount], pipe: Int) -> Int { amounts.get(pipe) else 0 }
 
@@ -128,46 +133,113 @@ pub fn Flow.push(edit self, path: [Step]) -> Amount {
   }
 
   amount = @bottleneck(path)
-  spec before = self
-  for done, step in path {
-    invariant @amounts.size == @network.pipes.size
-    invariant every i in 0..done {
-      @amounts[path[i].pipe]
-        == before.amounts[path[i].pipe] + if path[i].is_back { -amount } else { amount }
-    }
-
-    // A path uses no pipe twice, so the steps to come still have the room that they had.
-    invariant every i in done..path.size { @amounts[path[i].pipe] == before.amounts[path[i].pipe] }
-
-    // The amount has left the source, and is waiting at the junction that the loop has reached.
-    invariant every junction in 0..@network.names.size {
-      net_sent(@network.pipes, @amounts, junction)
-        == net_sent(@network.pipes, before.amounts, junction)
-          + (if junction == @network.source { amount } else { 0 })
-          - (if junction == reached(@network, path, done) { amount } else { 0 })
-    }
-
-    spec earlier = @amounts
-    @amounts[step.pipe] += if step.is_back { -amount } else { amount }
-    prove every junction in 0..@network.names.size {
-      net_sent(@network.pipes, @amounts, junction)
-        == net_sent(@network.pipes, earlier, junction)
-          + (if junction == @network.start_of(step) { amount } else { 0 })
-          - (if junction == @network.end_of(step) { amount } else { 0 })
-    } by {
-      one_pipe_changes(@network.pipes, earlier, @amounts, step.pipe, junction)
-    }
-  }
-
+  @amounts = @amounts_after(path, amount, @network.source, @network.sink)
   @total += amount
   amount
 }
 
-spec fn reached(network: Network, path: [Step], done: Int) -> Int {
+// Takes an amount out of one pipe, and sends it to that pipe's far end by a detour.
+pub fn Flow.divert(edit self, pipe: Size, detour: [Step], amount: Amount) {
+  proved require pipe < @network.pipes.size, amount <= @amounts[pipe]
+  proved require @is_path_between(@network.pipes[pipe].from, @network.pipes[pipe].to, detour)
+  proved require every step in detour { @network.can_bypass(pipe, step) and amount <= @spare(step) }
+  claim @network == old @network and @total == old @total
+  claim @amounts[pipe] == (old @amounts)[pipe] - amount
+
+  Pipe { from, to, .. } = @network.pipes[pipe]
+  @amounts = @amounts_after(detour, amount, from, to)
+  spec earlier = @amounts
+  @amounts[pipe] -= amount
+  prove every junction in 0..@network.names.size {
+    net_sent(@network.pipes, @amounts, junction)
+      == net_sent(@network.pipes, earlier, junction) - moved(amount, from, to, junction)
+  } by {
+    one_pipe_changes(@network.pipes, earlier, @amounts, pipe, junction)
+  }
+}
+
+// Takes an amount back through every step of a path from the sink to the source.
+pub fn Flow.withdraw(edit self, path: [Step], amount: Amount) {
+  proved require @is_path_between(@network.sink, @network.source, path)
+  proved require every step in path { step.is_back and amount <= @spare(step) }
+  claim @network == old @network and @total == old @total - amount
+  claim every step in path { @amounts[step.pipe] == (old @amounts)[step.pipe] - amount }
+  claim every pipe, carried_now in @amounts {
+    carried_now == (old @amounts)[pipe] or any step in path { step.pipe == pipe }
+  }
+
+  @amounts = @amounts_after(path, amount, @network.sink, @network.source)
+  @total -= amount
+}
+
+// Gives a pipe a capacity that its flow fits in.
+pub fn Flow.set_capacity(edit self, pipe: Size, capacity: Amount) {
+  proved require pipe < @network.pipes.size, @amounts[pipe] <= capacity
+  claim is_resized(old @network, pipe, capacity, @network)
+  claim @amounts == old @amounts and @total == old @total
+
+  @network.pipes[pipe].capacity = capacity
+}
+
+// What each pipe would carry once an amount had been sent along a path.
+fn Flow.amounts_after(self, path: [Step], amount: Amount, start: Size, goal: Size) -> List<Amount> {
+  proved require @is_path_between(start, goal, path)
+  claim result.size == @amounts.size
+  claim every step in path {
+    result[step.pipe] == @amounts[step.pipe] + if step.is_back { -amount } else { amount }
+  }
+
+  claim every pipe, carried_now in result {
+    carried_now == @amounts[pipe] or any step in path { step.pipe == pipe }
+  }
+
+  claim every junction in 0..@network.names.size {
+    net_sent(@network.pipes, result, junction)
+      == net_sent(@network.pipes, @amounts, junction) + moved(amount, start, goal, junction)
+  }
+
+  var amounts = @amounts
+  for done, step in path {
+    invariant amounts.size == @network.pipes.size
+    invariant every i in 0..done {
+      amounts[path[i].pipe]
+        == @amounts[path[i].pipe] + if path[i].is_back { -amount } else { amount }
+    }
+
+    // A path uses no pipe twice, so the steps to come still have the room that they had.
+    invariant every i in done..path.size { amounts[path[i].pipe] == @amounts[path[i].pipe] }
+
+    // The amount has left the start, and is waiting at the junction that the loop has reached.
+    invariant every junction in 0..@network.names.size {
+      net_sent(@network.pipes, amounts, junction)
+        == net_sent(@network.pipes, @amounts, junction)
+          + moved(amount, start, reached(@network, start, path, done), junction)
+    }
+
+    spec earlier = amounts
+    amounts[step.pipe] += if step.is_back { -amount } else { amount }
+    prove every junction in 0..@network.names.size {
+      net_sent(@network.pipes, amounts, junction)
+        == net_sent(@network.pipes, earlier, junction)
+          + moved(amount, @network.start_of(step), @network.end_of(step), junction)
+    } by {
+      one_pipe_changes(@network.pipes, earlier, amounts, step.pipe, junction)
+    }
+  }
+
+  amounts
+}
+
+// What moving an amount from one junction to another adds to a junction's net outflow.
+spec fn moved(amount: Int, from: Int, to: Int, junction: Int) -> Int {
+  (if junction == from { amount } else { 0 }) - (if junction == to { amount } else { 0 })
+}
+
+spec fn reached(network: Network, start: Int, path: [Step], done: Int) -> Int {
   if path.get(done - 1) is some(step) and step.pipe < network.pipes.size {
     network.end_of(step)
   } else {
-    network.source
+    start
   }
 }
 

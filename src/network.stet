@@ -29,3 +29,27 @@ pub fn Network.end_of(self, step: Step) -> Size {
 pub fn Network.tip_of(self, route: [Step]) -> Size {
   if route.last() is some(step) { @end_of(step) } else { @source }
 }
+
+// Whether a detour around a pipe may take this step. It sends nothing into the source or out of the
+// sink, but may pass through either by taking flow back.
+pub fn Network.can_bypass(self, pipe: Size, step: Step) -> Bool {
+  step.pipe != pipe and (step.is_back or (@end_of(step) != @source and @start_of(step) != @sink))
+}
+
+// Whether two networks differ at most in their capacities.
+pub spec fn has_same_shape(one: Network, other: Network) -> Bool {
+  one.names == other.names
+    and one.source == other.source
+    and one.sink == other.sink
+    and one.pipes.size == other.pipes.size
+    and every index, pipe in one.pipes {
+      pipe.from == other.pipes[index].from and pipe.to == other.pipes[index].to
+    }
+}
+
+// Whether one pipe has been given this capacity, and nothing else has changed.
+pub spec fn is_resized(before: Network, pipe: Int, capacity: Int, after: Network) -> Bool {
+  has_same_shape(before, after) and every index, each_pipe in after.pipes {
+    each_pipe.capacity == if index == pipe { capacity } else { before.pipes[index].capacity }
+  }
+}
