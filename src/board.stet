@@ -2,7 +2,7 @@
 import ./flow { Flow }
 import ./layout { Layout }
 import ./lesson { Lesson }
-import ./network { Step }
+import ./network { Step, has_same_shape }
 import ./run { Run, shows_greediest }
 import ./search { is_forward_path, is_shortest_path }
 
@@ -37,9 +37,9 @@ pub type Board {
 
   claim @choice == 0 or @choice < @run.choices().size
 
-  // No command changes the network, or how it's laid out.
+  // No command changes which junctions a pipe joins, or how the network is laid out.
   claim every method {
-    @run.flow.network == old @run.flow.network and @layout == old @layout
+    has_same_shape(@run.flow.network, old @run.flow.network) and @layout == old @layout
   }
 
 pub fn Board.new(take lesson: Lesson) -> Board {
@@ -71,11 +71,12 @@ pub fn Board.step_of_interest(self) -> Step? {
 }
 
 // Each step of the path has lost as much room as the total has gained, and one of them has none
-// left. No other pipe has changed.
+// left. No other pipe has changed, and nor has any capacity.
 spec fn is_pushed_along(before: Flow, path: [Step], after: Flow) -> Bool {
-  (every step in path {
-    after.spare(step) == before.spare(step) - (after.total - before.total)
-  })
+  after.network == before.network
+    and (every step in path {
+      after.spare(step) == before.spare(step) - (after.total - before.total)
+    })
     and (any step in path { after.spare(step) == 0 })
     and every pipe, amount in after.amounts {
       amount == before.amounts[pipe] or any step in path { step.pipe == pipe }
@@ -95,8 +96,10 @@ spec fn has_effect(command: Command, before: Run, after: Run) -> Bool {
     :shortest => after.flow == before.flow
       and (is_shortest_path(after.flow, after.route) or after.final_cut() is not none)
     :undo => after.flow
-      == if before.pushes.last() is some(last) { last.before } else { before.flow }
-    :restart => every amount in after.flow.amounts { amount == 0 }
+      == if before.history.last() is some(last) { last.before } else { before.flow }
+    :restart => after.flow.network == before.flow.network
+      and after.history.is_empty()
+      and every amount in after.flow.amounts { amount == 0 }
     :follow | :confirm => after.flow == before.flow
   }
 }
@@ -124,7 +127,11 @@ pub fn Board.apply(edit self, command: Command) {
   @perform(command)
 }
 
-pub fn Board.pause(edit self) { @is_playing = false }
+pub fn Board.pause(edit self) {
+  claim @run == old @run
+
+  @is_playing = false
+}
 
 // One beat of a run that's playing by itself, which either shows a path or pushes along it.
 //
@@ -133,7 +140,7 @@ pub fn Board.pause(edit self) { @is_playing = false }
 pub fn Board.play_on(edit self) {
   // It never stalls.
   claim if (old @run).is_at_sink() {
-    @run.flow.total > old @run.flow.total
+    @run.flow.total > old @run.flow.total and @run.flow.network == old @run.flow.network
   } else {
     @run.flow == old @run.flow and (@run.is_at_sink() or @run.final_cut() is not none)
   }
@@ -141,7 +148,7 @@ pub fn Board.play_on(edit self) {
   // It shows the greediest path until greed is stuck or something has been taken back, and then a
   // shortest one.
   claim if not (old @run).is_at_sink() and @run.final_cut() is none {
-    if @is_greed_stuck or @run.pushes.any(push => push.takes_back()) {
+    if @is_greed_stuck or @run.history.any(entry => entry.takes_back()) {
       is_shortest_path(@run.flow, @run.route)
     } else {
       shows_greediest(@run)
@@ -149,11 +156,11 @@ pub fn Board.play_on(edit self) {
   }
 
   // Once something has been taken back, it shows the path that f would.
-  claim if not (old @run).is_at_sink() and (old @run).pushes.any(push => push.takes_back()) {
+  claim if not (old @run).is_at_sink() and (old @run).history.any(entry => entry.takes_back()) {
     if @run.outlook is :path(path) { @run.route == path }
   }
 
-  is_greedy = not @is_greed_stuck and not @run.pushes.any(push => push.takes_back())
+  is_greedy = not @is_greed_stuck and not @run.history.any(entry => entry.takes_back())
   @perform(if @run.is_at_sink() { :confirm } else if is_greedy { :greediest } else { :shortest })
   if @run.final_cut() is not none { @pause() }
 }
@@ -170,7 +177,7 @@ fn Board.perform(edit self, command: Command) {
   }
 
   claim if command is :shortest and @run.outlook is :path(path) { @run.route == path }
-  claim if command is :greediest | :shortest { @run.pushes == old @run.pushes }
+  claim if command is :greediest | :shortest { @run.history == old @run.history }
 
   @scrolled_to = none
   match command {

@@ -82,7 +82,7 @@ fn Picture.is_in_cut(self, pipe: Size) -> Bool {
 fn Picture.flow_arrow(self, pipe: Size) -> Arrow {
   amount = @run.flow.amounts[pipe]
   capacity = @run.flow.network.pipes[pipe].capacity
-  change = if @run.pushes.last() is some(push) { amount - push.before.amounts[pipe] } else { 0 }
+  change = if @run.history.last() is some(last) { amount - last.before.amounts[pipe] } else { 0 }
   label = "{amount}/{capacity}"
     + if change > 0 { " +{change}" } else if change < 0 { " {change}" } else { "" }
 

@@ -8,26 +8,30 @@ pub data Excess { rerouted: Amount, lost: Amount }
 
 pub fn Excess.amount(self) -> Amount { @rerouted + @lost }
 
+// What a change of capacity has to do to a flow.
+pub spec fn is_adapted(before: Flow, pipe: Size, capacity: Amount, after: Flow) -> Bool {
+  is_resized(before.network, pipe, capacity, after.network)
+    // If the pipe's flow still fits, no flow changes. Otherwise the pipe is left exactly full.
+    and (if before.amounts[pipe] <= capacity {
+      after.amounts == before.amounts
+    } else {
+      after.amounts[pipe] == capacity
+    })
+    // The total is what it was, or else it's less, and the most that the network can now carry.
+    and (after.total == before.total or (after.total < before.total and is_largest(after)))
+}
+
+spec fn is_largest(flow: Flow) -> Bool {
+  every other: Flow {
+    if other.network == flow.network { other.total <= flow.total }
+  }
+}
+
 pub fn change_capacity(edit flow: Flow, pipe: Size, capacity: Amount) -> Excess {
   proved require pipe < flow.network.pipes.size
-  claim is_resized(old flow.network, pipe, capacity, flow.network)
-
-  // If the pipe's flow still fits, no flow changes. Otherwise the pipe is left exactly full.
-  claim if (old flow).amounts[pipe] <= capacity {
-    flow.amounts == old flow.amounts
-  } else {
-    flow.amounts[pipe] == capacity
-  }
-
-  claim result.rerouted + result.lost == (old flow).amounts[pipe] - flow.amounts[pipe]
-  claim flow.total == old flow.total - result.lost
-
-  // Nothing is lost that the changed network could have carried.
-  claim if result.lost > 0 {
-    every other: Flow {
-      if other.network == flow.network { other.total <= flow.total }
-    }
-  }
+  claim is_adapted(old flow, pipe, capacity, flow)
+  claim result.rerouted + result.lost == max((old flow).amounts[pipe] - capacity, 0)
+  claim result.lost == old flow.total - flow.total
 
   carried = flow.amounts[pipe]
   stopped_at = reroute_excess(edit flow, pipe, capacity)

@@ -1,42 +1,59 @@
-// One run through a network: the pushes so far, the route that's being chosen, and whether it's
-// over.
+// One run through a network: the pushes and changes so far, the route that's being chosen, and
+// whether it's over.
 import ./cut { Cut, is_cut_of, limits_every_flow }
 import ./flow { Flow }
-import ./network { Amount, Network, Step }
+import ./network { Amount, Network, Step, has_same_shape }
+import ./reroute { Excess, is_adapted }
 import ./search { Outlook, is_forward_path, is_no_wider, is_outlook_of }
 
-pub data Push { path: List<Step>, amount: Amount, before: Flow }
+pub data Push { path: List<Step>, amount: Amount }
+pub data Change { pipe: Size, capacity: Amount, excess: Excess }
+pub type Action = push(Push) | change(Change)
 
-pub fn Push.takes_back(self) -> Bool { @path.any(step => step.is_back) }
+// One line of the history. `before` has the capacities as well as the flow.
+pub data Entry { action: Action, before: Flow }
+
+// Only a push counts, though a change may take flow back too.
+pub fn Entry.takes_back(self) -> Bool {
+  @action is :push(push) and push.path.any(step => step.is_back)
+}
+
+// What it added to the total.
+pub fn Entry.gain(self) -> Int {
+  match @action {
+    :push(push) => push.amount
+    :change(change) => -change.excess.lost
+  }
+}
 
 pub type Run {
   pub readonly flow: Flow,
   pub readonly outlook: Outlook,
   pub readonly route: List<Step> = [],
   // These are Frozen because the whole state is copied at every key.
-  pub readonly pushes: List<Frozen<Push>> = [],
+  pub readonly history: List<Frozen<Entry>> = [],
 }
   // There's either a path to push along, or a cut whose capacity equals the flow.
   claim is_outlook_of(@flow, @outlook)
   claim @flow.is_route(@route)
-  claim every push in @pushes { push.before.network == @flow.network }
+  claim every entry in @history { has_same_shape(entry.before.network, @flow.network) }
 
-  // The list of pushes accounts for the whole flow, since each began where the one before it ended.
-  claim every index, push in @pushes { push.before.total == pushed(@pushes[..index]) }
-  claim @flow.total == pushed(@pushes)
-  claim every method { @flow.network == old @flow.network }
+  // The total is the pushes less what was lost, since each entry began where the last one ended.
+  claim every index, entry in @history { entry.before.total == gained(@history[..index]) }
+  claim @flow.total == gained(@history)
+  claim every method { has_same_shape(@flow.network, old @flow.network) }
 
-spec fn pushed(pushes: [Frozen<Push>]) -> Int { pushes.sum(push => push.amount) }
+spec fn gained(history: [Frozen<Entry>]) -> Int { history.sum(entry => entry.gain()) }
 
 // Whether two runs differ at most in the route that's being chosen.
 spec fn is_same_but_for_route(one: Run, other: Run) -> Bool {
-  one.flow == other.flow and one.outlook == other.outlook and one.pushes == other.pushes
+  one.flow == other.flow and one.outlook == other.outlook and one.history == other.history
 }
 
 pub fn Run.new(take network: Network) -> Run {
   claim result.flow.network == network and result.flow.total == 0
   claim every amount in result.flow.amounts { amount == 0 }
-  claim result.route.is_empty() and result.pushes.is_empty()
+  claim result.route.is_empty() and result.history.is_empty()
 
   flow = Flow.new(network)
   Run { outlook: search.outlook(flow), flow }
@@ -137,7 +154,7 @@ pub fn Run.find_greediest(edit self) -> Bool {
 // Pushes all that the route has room for.
 pub fn Run.push(edit self) {
   require @is_at_sink()
-  claim @flow.total > old @flow.total
+  claim @flow.total > old @flow.total and @flow.network == old @flow.network
   claim @flow.total == old @flow.total + (old @flow).bottleneck(old @route)
 
   // Each step loses that much room, and no other pipe changes.
@@ -149,26 +166,49 @@ pub fn Run.push(edit self) {
     amount == (old @flow).amounts[pipe] or any step in old @route { step.pipe == pipe }
   }
 
-  // It's added to the list of pushes.
-  claim @pushes.size == (old @pushes).size + 1 and (old @pushes).is_prefix_of(@pushes)
-  claim @pushes.last() is some(last)
+  // It's added to the history.
+  claim @history.size == (old @history).size + 1 and (old @history).is_prefix_of(@history)
+  claim @history.last() is some(last)
     and last.before == old @flow
-    and last.path == old @route
-    and last.amount == @flow.total - old @flow.total
+    and last.action is :push(push)
+    and push.path == old @route
+    and push.amount == @flow.total - old @flow.total
 
   before = @flow
   path = replace(edit @route, [])
   amount = @flow.push(path)
-  @pushes.push(Frozen.of(Push { path, amount, before }))
+  @history.push(Frozen.of(Entry { action: :push(Push { path, amount }), before }))
   @outlook = search.outlook(@flow)
 }
 
-// Goes back to how things were before the last push, if there was one.
-pub fn Run.undo(edit self) {
-  claim @flow == if (old @pushes).last() is some(last) { last.before } else { old @flow }
-  claim @pushes == (old @pushes)[..max((old @pushes).size - 1, 0)]
+// Gives a pipe another capacity, and adapts the flow to it.
+pub fn Run.change_capacity(edit self, pipe: Size, capacity: Amount) {
+  proved require pipe < @flow.network.pipes.size
+  claim is_adapted(old @flow, pipe, capacity, @flow) and @route.is_empty()
 
-  last = @pushes.pop() else return
+  // It's added to the history, with counts that add up to the excess.
+  claim @history.size == (old @history).size + 1 and (old @history).is_prefix_of(@history)
+  claim @history.last() is some(last)
+    and last.before == old @flow
+    and last.action is :change(change)
+    and change.pipe == pipe
+    and change.capacity == capacity
+    and change.excess.lost == old @flow.total - @flow.total
+    and change.excess.rerouted + change.excess.lost == max((old @flow).amounts[pipe] - capacity, 0)
+
+  before = @flow
+  @route.clear()
+  excess = reroute.change_capacity(edit @flow, pipe, capacity)
+  @history.push(Frozen.of(Entry { action: :change(Change { pipe, capacity, excess }), before }))
+  @outlook = search.outlook(@flow)
+}
+
+// Goes back to how things were before the last push or change, if there was one.
+pub fn Run.undo(edit self) {
+  claim @flow == if (old @history).last() is some(last) { last.before } else { old @flow }
+  claim @history == (old @history)[..max((old @history).size - 1, 0)]
+
+  last = @history.pop() else return
   @flow = last.before
   @route.clear()
   @outlook = search.outlook(@flow)

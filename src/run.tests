@@ -25,7 +25,7 @@ test "the run isn't over when greed is stuck, but is after flow has been taken b
   expect run.choices() == [back(2)]
   run.find_shortest()
   run.push()
-  expect run.pushes.map(push => (push.amount, push.takes_back())) == [(3, false), (2, true)]
+  expect run.history.map(push => (push.gain(), push.takes_back())) == [(3, false), (2, true)]
   expect run.final_cut()?.capacity == 5
 }
 
@@ -47,7 +47,26 @@ test "a network with no way through is finished from the start" {
   expect run.final_cut()?.capacity == 0
 }
 
-type Move = extend(u8) | shorten | greedy | undo
+test "a change can end a run or reopen it, and undo brings back the capacities and the flow" {
+  var run = Run.new(trap())
+  expect run.find_greediest()
+  run.push()
+  stuck = copy run
+  run.find_shortest()
+  run.change_capacity(4, 0)
+  expect run.final_cut()?.capacity == 2 and run.route.is_empty()
+  expect run.history.map(entry => (entry.gain(), entry.takes_back())) == [(3, false), (-1, false)]
+
+  narrowed = copy run
+  run.change_capacity(3, 4)
+  expect run.final_cut() is none and run.flow.amounts == narrowed.flow.amounts
+  run.undo()
+  expect run == narrowed
+  run.undo()
+  expect run == stuck
+}
+
+type Move = extend(u8) | shorten | greedy | undo | change(u8, u8)
 
 test "whatever a student does, the run can end, at the least cut" (
   sketch: Sketch,
@@ -61,6 +80,10 @@ test "whatever a student does, the run can end, at the least cut" (
       :shorten => run.shorten_route()
       :greedy => _ = run.find_greediest()
       :undo => run.undo()
+      :change(pick, capacity) => {
+        count = run.flow.network.pipes.size
+        if count > 0 { run.change_capacity(Int(pick) % count, Int(capacity) % 13) }
+      }
     }
 
     if run.is_at_sink() { run.push() }
@@ -78,5 +101,5 @@ test "whatever a student does, the run can end, at the least cut" (
   }
 
   expect run.flow.total == least_cut(run.flow.network)
-  expect run.pushes.sum(push => push.amount) == run.flow.total
+  expect run.history.sum(entry => entry.gain()) == run.flow.total
 }

@@ -1,8 +1,8 @@
-// Says in words what each push did, and where the run stands.
+// Says in words what each push or change did, and where the run stands.
 import ./board { Board }
 import ./cut { Cut }
 import ./network { Network, Step }
-import ./run { Push }
+import ./run { Change, Entry, Push }
 
 // The view gives each mood a color.
 pub type Mood = choosing | stuck | finished
@@ -68,8 +68,22 @@ fn ending(network: Network, total: Int, cut: Cut) -> Status {
   }
 }
 
-pub fn push_text(push: Push) -> Text {
-  network = push.before.network
+pub fn entry_text(entry: Entry) -> Text {
+  match entry.action {
+    :push(push) => push_text(entry.before.network, push)
+    :change(change) => change_text(entry.before.network, change)
+  }
+}
+
+fn change_text(before: Network, change: Change) -> Text {
+  Change { pipe, capacity, excess } = change
+  was = before.pipes[pipe].capacity
+  verb = if capacity > was { "Widened" } else { "Narrowed" }
+  counts = if excess.amount() > 0 { ": {excess.rerouted} rerouted, {excess.lost} lost" } else { "" }
+  "{verb} {before.pipe_name(pipe)} from {was} to {capacity}{counts}"
+}
+
+fn push_text(network: Network, push: Push) -> Text {
   "+{push.amount} along {route_text(network, push.path)}{taking_back(network, push.path, push.amount)}"
 }
 

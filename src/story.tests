@@ -1,6 +1,7 @@
 import ./board { Command }
 import ./lesson { Lesson }
 import ./network { Amount, Pipe }
+import ./run { Run }
 import ./samples { back, forward, least_cut, random_network, trap }
 
 fn status_after(commands: [Command], take network: Network = trap()) -> (Text, Text) {
@@ -95,4 +96,19 @@ test "the ending lists every pipe of the cut, and they add up to the flow" (seed
   expect sum == best
   expect least_cut(Network { ..network, pipes: left.map(pipe => Pipe { ..pipe, capacity: 1 }) })
     == 0
+}
+
+test "a change is told with its two counts only if there was an excess" {
+  (pipe, capacity, text) = each(
+    (4, 9, "Widened B→T from 3 to 9"),
+    (1, 0, "Narrowed S→B from 2 to 0"),
+    (4, 2, "Narrowed B→T from 3 to 2: 1 rerouted, 0 lost"),
+    (4, 0, "Narrowed B→T from 3 to 0: 2 rerouted, 1 lost"),
+  )
+
+  var run = Run.new(trap())
+  expect run.find_greediest()
+  run.push()
+  run.change_capacity(pipe, capacity)
+  expect entry_text(run.history[1].value) == text
 }

@@ -164,23 +164,27 @@ fn status_text(status: Status) {
   ui.text(status.advice)
 }
 
-// The pushes so far, or before the first one, the teacher's note.
+// The pushes and changes so far, or before the first one, the teacher's note.
 fn history(board: Board) {
-  has_pushes = not board.run.pushes.is_empty()
-  name = if has_pushes { "pushes" } else { "note" }
-  ui.scroll_list(name, history_size(board), follows_end: has_pushes, takes_focus: false, index => {
+  has_begun = not board.run.history.is_empty()
+  name = if has_begun { "history" } else { "note" }
+  ui.scroll_list(name, history_size(board), follows_end: has_begun, takes_focus: false, index => {
     history_item(board, index)
   })
 }
 
-fn history_size(board: Board) -> Size { max(board.run.pushes.size, 1) }
+fn history_size(board: Board) -> Size { max(board.run.history.size, 1) }
 
 fn history_item(board: Board, index: Int) {
-  if board.run.pushes.is_empty() { return ui.text(board.note, style: Style { italic: true }) }
+  if board.run.history.is_empty() { return ui.text(board.note, style: Style { italic: true }) }
 
-  push = board.run.pushes[index].value
-  color: Color = if push.takes_back() { :magenta } else { :cyan }
-  ui.text("{index + 1}. {story.push_text(push)}", style: Style { color })
+  entry = board.run.history[index].value
+  style = match entry.action {
+    :push(_) => Style { color: if entry.takes_back() { :magenta } else { :cyan } }
+    :change(_) => Style {}
+  }
+
+  ui.text("{index + 1}. {story.entry_text(entry)}", style)
 }
 
 // A status that leaves no room for the history scrolls with it. Each new status is scrolled to the

@@ -173,7 +173,7 @@ test "a keeps to the widest path for as long as there is one, though another is 
   var class = Class.new(Network { names: ["S", "T", "A"], pipes, source: 0, sink: 1 })
   _ = class.press("a")
   class.wait(6)
-  expect class.app.board().run.pushes.map(push => push.amount) == [5, 4, 1]
+  expect class.app.board().run.history.map(push => push.gain()) == [5, 4, 1]
 }
 
 test "a, or any other command, pauses it" {
@@ -313,7 +313,7 @@ test "at any size, all of the words can be read, and the ones that matter are in
     urgent = if status.mood is :finished { status.headline } else { status.advice }
     expect urgent.words().all(word => in_sight.has(word))
 
-    rest = board.run.pushes.map(push => story.push_text(push.value)).join(" ")
+    rest = board.run.history.map(entry => story.entry_text(entry.value)).join(" ")
     written = "{status.headline} {status.advice} {if rest.is_empty() { board.note } else { rest }}"
     seen = class.read_all()
     for word in written.words() { expect seen.has(word) }
