@@ -3,7 +3,7 @@
 // route.
 import extra/tui { Frame, Style }
 import ./layout { Bar, Layout }
-import ./network { Network, Step }
+import ./network { Amount, Network, Step }
 import ./run { Run }
 
 pub type Pane = flow | spare
@@ -12,18 +12,18 @@ pub type Pane = flow | spare
 // `pitch` is the number of rows from one lane to the next.
 pub data Scale { bar_width: Int, gap: Int, pitch: Int }
 
-// The smallest scale that has room for every name and number.
-pub fn Scale.tightest(network: Network) -> Scale {
+// The smallest scale that has room for every name and number. A pipe that has just been narrowed
+// shows that it lost its `excess`, which can be longer than any capacity that's left.
+pub fn Scale.tightest(network: Network, excess: Amount = 0) -> Scale {
   name_width = network.names.map(name => tui.display_width(name)).max() else 0
-  digits = network.pipes.map(pipe => "{pipe.capacity}".size).max() else 0
+  digits = network.pipes.map(pipe => "{max(pipe.capacity, excess)}".size).max() else 0
 
   // A gap has to hold "◀ 12 ╌─ 16 ▶" or "═ 12/16 +12 ▶".
   Scale { bar_width: name_width + 2, gap: max(2 * digits + 8, 3 * digits + 7), pitch: 1 }
 }
 
 // The largest scale that fits in a pane, within reason, or the tightest if none does.
-pub fn Scale.fitting(network: Network, layout: Layout, columns: Int, rows: Int) -> Scale {
-  tightest = Scale.tightest(network)
+pub fn Scale.fitting(tightest: Scale, layout: Layout, columns: Int, rows: Int) -> Scale {
   extra_gap = (columns - 2 - tightest.width(layout)) / max(layout.column_count - 1, 1)
   spaced = Scale { ..tightest, gap: tightest.gap + extra_gap.clamp(0, 12), pitch: 2 }
   if spaced.height(layout) <= rows { spaced } else { Scale { ..spaced, pitch: 1 } }

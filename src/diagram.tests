@@ -6,7 +6,7 @@ import ./sight { Cell, Grid, Sight }
 fn drawn(run: Run, pane: Pane) -> Text { drawn_on(Layout.of(run.flow.network), run, pane) }
 
 fn drawn_on(layout: Layout, run: Run, pane: Pane) -> Text {
-  scale = Scale.tightest(run.flow.network)
+  scale = Scale.tightest(run.flow.network, run.last_excess())
   var frame = Frame.new((scale.width(layout), scale.height(layout)))
   Picture { run, layout, scale, origin: (0, 0) }.draw(edit frame, pane)
   frame.text().lines().map(line => line.trim_end()).join("\n")
@@ -45,6 +45,15 @@ test "wide names and the largest numbers fit" {
   run.push()
   expect drawn(run, :flow)
     == "   泉   ═ 9223372036854775807/9223372036854775807 +9223372036854775807 ▶ Harbor"
+}
+
+test "so does a loss that's longer than any capacity that's left" {
+  pipes: List<Pipe> = [Pipe { from: 0, to: 1, capacity: 1_000_000 }]
+  var run = Run.new(Network { names: ["S", "T"], pipes, source: 0, sink: 1 })
+  run.find_shortest()
+  run.push()
+  run.change_capacity(0, 1)
+  expect drawn(run, :flow) == " S ══════ 1/1 -999999 ═════▶ T"
 }
 
 // Reads one pipe off a picture, from its tail to its head. That gives its numbers, with "on" for an

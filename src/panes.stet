@@ -1,7 +1,7 @@
 // Shares the screen between the two panes, and chooses which part of a large picture they show.
 import ./diagram { Scale }
 import ./layout { Layout }
-import ./network { Network }
+import ./run { Run }
 
 // The rows that are kept for the words below the panes, at the least and when there's plenty.
 const least_story_rows = 4
@@ -13,8 +13,8 @@ const border = 2
 // columns and then rows.
 pub data Panes { is_side_by_side: Bool, size: (Size, Size), scale: Scale, picture_size: (Int, Int) }
 
-pub fn Panes.within(columns: Size, rows: Size, network: Network, layout: Layout) -> Panes {
-  tight = Scale.tightest(network)
+pub fn Panes.within(columns: Size, rows: Size, run: Run, layout: Layout) -> Panes {
+  tight = Scale.tightest(run.flow.network, run.last_excess())
   spaced_height = Scale { ..tight, pitch: 2 }.height(layout)
   spare_columns = columns / 2 - border - tight.width(layout)
   can_stack = spaced_height <= room_inside(rows - least_story_rows, 2)
@@ -31,7 +31,7 @@ pub fn Panes.within(columns: Size, rows: Size, network: Network, layout: Layout)
   }
 
   width = room_inside(columns, across)
-  scale = Scale.fitting(network, layout, width, height)
+  scale = Scale.fitting(tight, layout, width, height)
   picture_size = (scale.width(layout), scale.height(layout))
   Panes { is_side_by_side, size: (width, height), scale, picture_size }
 }

@@ -77,6 +77,15 @@ pub proof fn nothing_beats_a_finished_run(run: Run, other: Flow) {
   if run.outlook is :cut(cut) { limits_every_flow(other, cut.is_near) }
 }
 
+// The flow that no longer fitted in its pipe, if the last entry is a change.
+pub fn Run.last_excess(self) -> Amount {
+  if @history.last() is some(last) and last.action is :change(change) {
+    change.excess.amount()
+  } else {
+    0
+  }
+}
+
 pub fn Run.is_at_sink(self) -> Bool {
   claim result == @flow.is_path(@route)
 

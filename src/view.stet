@@ -54,7 +54,7 @@ pub fn show(edit app: App) {
 
 fn lesson_view(edit board: Board) {
   ui.with_size((columns, rows) => {
-    both_panes(edit board, Panes.within(columns, rows, board.run.flow.network, board.layout.value))
+    both_panes(edit board, Panes.within(columns, rows, board.run, board.layout.value))
     narration(board)
   })
 
