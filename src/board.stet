@@ -3,6 +3,8 @@ import ./flow { Flow }
 import ./layout { Layout }
 import ./lesson { Lesson }
 import ./network { Step, has_same_shape }
+import ./question { Question, Reply }
+import ./reroute { is_adapted }
 import ./run { Run, shows_greediest }
 import ./search { is_forward_path, is_shortest_path }
 
@@ -28,6 +30,7 @@ pub type Board {
   // Whether every path that's left takes something back. No path does before the first push.
   pub readonly is_greed_stuck: Bool = false,
   pub readonly is_playing: Bool = false,
+  pub readonly question: Question? = none,
   // The cell of the picture that the user has scrolled to. It's none while the panes follow the
   // run.
   pub scrolled_to: (Int, Int)? = none,
@@ -36,6 +39,7 @@ pub type Board {
     == (@run.final_cut() is none and not any path: List<Step> { is_forward_path(@run.flow, path) })
 
   claim @choice == 0 or @choice < @run.choices().size
+  claim if @question is some(asked) { asked.pipe < @run.flow.network.pipes.size }
 
   // No command changes which junctions a pipe joins, or how the network is laid out.
   claim every method {
@@ -196,7 +200,11 @@ fn Board.perform(edit self, command: Command) {
   }
 
   @choice = 0
-  @is_greed_stuck = @run.final_cut() is none and not search.has_forward_path(@run.flow)
+  @is_greed_stuck = leaves_greed_stuck(@run)
+}
+
+fn leaves_greed_stuck(run: Run) -> Bool {
+  run.final_cut() is none and not search.has_forward_path(run.flow)
 }
 
 fn Board.move_choice(edit self, by: Int) {
@@ -210,4 +218,62 @@ fn Board.step_back(edit self) {
   @run.shorten_route()
   @choice = 0  // The old one may be past the end of the new choices.
   @choice = @choices().find(last) else panic("a route's step wasn't one of the choices")
+}
+
+// Opens the question at the cut's first pipe, or else at the network's first, if it has any.
+pub fn Board.ask(edit self) {
+  claim @run == old @run and @choice == old @choice
+
+  if @run.flow.network.pipes.is_empty() { return }
+  @pause()
+  @show_question(Question { pipe: @run.final_cut()?.pipes.first() else 0 })
+}
+
+// Takes one key's worth of an answer to the question, if that's open.
+pub fn Board.answer(edit self, reply: Reply) {
+  // Only Enter changes the run, and only with a new capacity that isn't too large.
+  claim if reply is :confirm
+      and old @question is some(asked)
+      and asked.capacity(old @run.flow.network) is some(capacity)
+      and capacity != (old @run).flow.network.pipes[asked.pipe].capacity {
+    is_adapted(old @run.flow, asked.pipe, capacity, @run.flow)
+      and @run.route.is_empty()
+      and @run.history.last()?.before == old @run.flow
+  } else {
+    @run == old @run and @choice == old @choice
+  }
+
+  Question { pipe, typed, .. } = copy @question else return
+  count = @run.flow.network.pipes.size
+  match reply {
+    :previous_pipe => @show_question(Question { pipe: (pipe - 1).floor_mod(count) })
+    :next_pipe => @show_question(Question { pipe: (pipe + 1) % count })
+    :digit(digit) => @question = Question { pipe, typed: "{typed}{digit}" }
+    :erase => @question = Question { pipe, typed: typed.first_bytes(max(typed.size - 1, 0)) }
+    :cancel => @show_question(none)
+    :confirm => @enter(Question { pipe, typed })
+  }
+}
+
+// The panes go back to what matters most, wherever they had been scrolled to.
+fn Board.show_question(edit self, take question: Question?) {
+  proved require if question is some(asked) { asked.pipe < @run.flow.network.pipes.size }
+
+  @question = question
+  @scrolled_to = none
+}
+
+fn Board.enter(edit self, take asked: Question) {
+  proved require asked.pipe < @run.flow.network.pipes.size
+
+  capacity = asked.capacity(@run.flow.network) else {
+    @question = Question { ..asked, is_refused: true }
+    return
+  }
+
+  @show_question(none)
+  if capacity == @run.flow.network.pipes[asked.pipe].capacity { return }
+  @run.change_capacity(asked.pipe, capacity)
+  @choice = 0
+  @is_greed_stuck = leaves_greed_stuck(@run)
 }

@@ -15,29 +15,9 @@ data Shown { flow: Arrow, spare: List<Arrow>, amount: Int, capacity: Int, change
 // `words` is all that's below the panes, in one line.
 data Screen { header: Text, junctions: List<Junction>, pipes: List<Shown>, words: Text }
 
-// The cells inside the border that has this title, and the number of the row below that border.
-fn pane(grid: Grid, title: Str) -> (Grid, Int) {
-  for top, cells in grid {
-    for left in 0..cells.size {
-      if cells[left].text != "╭" or not sight.text_of(cells[left..]).starts_with("╭ {title}") {
-        continue
-      }
-
-      width = cells[left..].find_where(cell => cell.text == "╮") else panic("a pane has no side")
-      height = grid[top..].find_where(row => row[left].text == "╰") else panic("a pane has no end")
-      return (
-        grid[top + 1..top + height].map(row => copy row[left + 1..left + width]),
-        top + height + 1,
-      )
-    }
-  }
-
-  panic("there's no pane called {title}")
-}
-
 fn Screen.of(grid: Grid) -> Screen {
-  (flow_cells, _) = pane(grid, "Flow / capacity")
-  (spare_cells, below) = pane(grid, "Spare capacity")
+  (flow_cells, _) = sight.pane(grid, "Flow / capacity")
+  (spare_cells, below) = sight.pane(grid, "Spare capacity")
   (flow, spare) = (sight.look_at(flow_cells), sight.look_at(spare_cells))
   expect flow.junctions == spare.junctions
   expect flow.lines.map(line => line.place) == spare.lines.map(line => line.place)

@@ -24,6 +24,24 @@ pub fn cells_of(frame: Frame) -> Grid {
 
 pub fn text_of(cells: [Cell]) -> Text { cells.map(cell => cell.text).join("") }
 
+// The cells inside the border that has this title, and the number of the row below that border.
+pub fn pane(grid: Grid, title: Str) -> (Grid, Int) {
+  for top, cells in grid {
+    for left in 0..cells.size {
+      if cells[left].text != "╭" or not text_of(cells[left..]).starts_with("╭ {title}") { continue }
+
+      width = cells[left..].find_where(cell => cell.text == "╮") else panic("a pane has no side")
+      height = grid[top..].find_where(row => row[left].text == "╰") else panic("a pane has no end")
+      return (
+        grid[top + 1..top + height].map(row => copy row[left + 1..left + width]),
+        top + height + 1,
+      )
+    }
+  }
+
+  panic("there's no pane called {title}")
+}
+
 pub fn Cell.is_name(self) -> Bool { @style.reverse and @style.bold }
 pub fn Cell.is_bar(self) -> Bool { @is_name() or @text is "█" | "▒" | "▄" | "▀" }
 

@@ -1,17 +1,20 @@
 // Says in words what each push or change did, and where the run stands.
 import ./board { Board }
 import ./cut { Cut }
+import ./flow { Flow }
 import ./network { Network, Step }
+import ./question { Question }
 import ./run { Change, Entry, Push }
 
 // The view gives each mood a color.
-pub type Mood = choosing | stuck | finished
+pub type Mood = choosing | stuck | finished | asking
 
 pub data Status { mood: Mood, headline: Text, advice: Text }
 
 pub fn status(board: Board) -> Status {
   run = board.run
   network = run.flow.network
+  if board.question is some(asked) { return what_if(run.flow, asked) }
   if run.final_cut() is some(cut) { return ending(network, run.flow.total, cut) }
 
   headline = "Path: {route_text(network, run.route)}"
@@ -37,6 +40,18 @@ pub fn status(board: Board) -> Status {
   }
 
   Status { mood: :choosing, headline, advice: offer }
+}
+
+fn what_if(flow: Flow, asked: Question) -> Status {
+  Question { pipe, typed, is_refused } = asked
+  network = flow.network
+  place = "Pipe {pipe + 1} of {network.pipes.size}, {network.pipe_name(pipe)}"
+  load = "{flow.amounts[pipe]} of {network.pipes[pipe].capacity}"
+  Status {
+    mood: :asking,
+    headline: "What if? {place}, carries {load}. New capacity: {typed}".trim_end(),
+    advice: if is_refused { "That capacity is too large." } else { "" },
+  }
 }
 
 fn offer_text(board: Board, step: Step) -> Text {

@@ -6,6 +6,7 @@ import ./board { Board, Command }
 import ./diagram { Pane, Picture }
 import ./help
 import ./panes { Panes }
+import ./question { Reply }
 import ./story { Mood, Status }
 
 const bindings: List<(Key, Command)> = [
@@ -24,6 +25,15 @@ const bindings: List<(Key, Command)> = [
   (:char('r'), :restart),
 ]
 
+// While the question is open, these and the digits take the place of those.
+const question_bindings: List<(Key, Reply)> = [
+  (:up, :previous_pipe),
+  (:down, :next_pipe),
+  (:backspace, :erase),
+  (:escape, :cancel),
+  (:enter, :confirm),
+]
+
 const scroll_keys: List<(Char, (Int, Int))> = [
   ('h', (-1, 0)),
   ('j', (0, 1)),
@@ -39,8 +49,11 @@ const key_summary =
 // This runs again after every key or timer, so change the state only inside a handler, such as
 // `if ui.is_pressed(…)`.
 pub fn show(edit app: App) {
-  if ui.is_pressed(:char('n')) { app.turn_page(1) }
-  if ui.is_pressed(:char('p')) { app.turn_page(-1) }
+  if app.board().question is none {
+    if ui.is_pressed(:char('n')) { app.turn_page(1) }
+    if ui.is_pressed(:char('p')) { app.turn_page(-1) }
+  }
+
   header(app)
   ui.component("lesson {app.current}", () => lesson_view(edit app.board()))
   if ui.is_pressed(:char('q')) { ui.quit() }
@@ -60,11 +73,26 @@ fn lesson_view(edit board: Board) {
 
   ui.label(key_summary, style: Style { dim: true })
 
+  if board.question is none { take_commands(edit board) } else { take_replies(edit board) }
+  if board.is_playing and ui.every("beat", beat) { board.play_on() }
+}
+
+fn take_commands(edit board: Board) {
   for (key, command) in bindings {
     if ui.is_pressed(key) { board.apply(command) }
   }
 
-  if board.is_playing and ui.every("beat", beat) { board.play_on() }
+  if ui.is_pressed(:char('e')) { board.ask() }
+}
+
+fn take_replies(edit board: Board) {
+  for (key, reply) in question_bindings {
+    if ui.is_pressed(key) { board.answer(reply) }
+  }
+
+  for digit in 0..=9 {
+    if ui.is_pressed(:char(Char('0' + u8(digit)))) { board.answer(:digit(digit)) }
+  }
 }
 
 fn header(app: App) {
@@ -143,6 +171,7 @@ table mood_color(mood: Mood) -> Color {
   :choosing => :yellow
   :stuck    => :magenta
   :finished => :green
+  :asking   => :yellow
 }
 
 fn narration(board: Board) {
@@ -161,7 +190,7 @@ fn rows_for(text: Str, columns: Size) -> Size { tui.wrap([tui.Run { text }], col
 
 fn status_text(status: Status) {
   ui.text(status.headline, style: Style { color: mood_color(status.mood), bold: true })
-  ui.text(status.advice)
+  if not status.advice.is_empty() { ui.text(status.advice) }
 }
 
 // The pushes and changes so far, or before the first one, the teacher's note.

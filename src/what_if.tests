@@ -1,0 +1,207 @@
+// Changing a capacity, as the class sees it on a standard terminal.
+import extra/term_ui as ui
+import ./app { App }
+import ./lesson
+import ./sight
+import ./view
+
+const up = "\x1b[A"
+const down = "\x1b[B"
+const right = "\x1b[C"
+const escape = "\x1b"
+const backspace = "\x7f"
+
+type Teacher { app: App, session: ui.Session, screen: sight.Grid = [] }
+
+fn Teacher.built_in() -> Teacher {
+  Teacher { app: App.new(app.built_in_lessons()), session: ui.Session.new((80, 24)) }
+}
+
+// A slash separates the file's lines.
+fn Teacher.with_file(file: Str, size: (Int, Int) = (80, 24)) -> Teacher {
+  loaded = lesson.parse(file.replace(" / ", "\n"), "Test")
+  Teacher { app: App.new([loaded]), session: ui.Session.new(size) }
+}
+
+fn Teacher.press(edit self, keys: Str) {
+  @session.send_keys(keys)
+  frame = @session.render((edit provider) => with ui.View = edit provider { view.show(edit @app) })
+  @screen = sight.cells_of(frame)
+}
+
+fn Teacher.lines(self) -> List<Text> { @screen.map(row => Text(sight.text_of(row).trim())) }
+fn Teacher.header(self) -> Text { @lines()[0] }
+
+// The lines between the panes and the line of keys, without blank ones or a scroll bar.
+fn Teacher.below(self) -> List<Text> {
+  lines = @lines()
+  border = lines.find_last_where(line => line.starts_with("╰")) else panic("there are no panes")
+  lines[border + 1..lines.size - 1]
+    .map(line => Text(line.trim_suffix("┃").trim_suffix("│").trim()))
+    .filter(line => not line.is_empty())
+}
+
+fn Teacher.says(self, words: Str) -> Bool { @below().join(" ").contains(words) }
+
+fn Teacher.is_over_at(self, total: Int, cut: Str) -> Bool {
+  @says("The flow is {total} and the cut's capacity is {total},") and @says("full: {cut}.")
+}
+
+fn Teacher.arrows(self) -> List<sight.Arrow> {
+  sight.look_at(sight.pane(@screen, "Flow / capacity").0).lines.flat_map(line => line.arrows)
+}
+
+// The flow pane's pipes, such as "A→B 2/3 -1", in alphabetical order.
+fn Teacher.flows(self) -> List<Text> {
+  @arrows().map(arrow => "{arrow.from}→{arrow.to} {arrow.label}").sorted()
+}
+
+fn Teacher.changed_flows(self) -> List<Text> { @flows().filter(flow => flow.count(" ") > 1) }
+
+test "widening a red pipe reopens the run, and undo closes it again" {
+  var teacher = Teacher.built_in()
+  teacher.press("ng\rg\rf\re")
+  expect teacher.below()[0] == "What if? Pipe 3 of 8, A→C, carries 4 of 4. New capacity:"
+
+  teacher.press("9\r")
+  expect teacher.flows().has("A→C 4/9") and teacher.changed_flows().is_empty()
+  expect teacher.arrows().all(arrow => arrow.style.color is not :red)
+  expect teacher.says("Greed is stuck at 12")
+  expect teacher.below().last() == "4. Widened A→C from 4 to 9"
+
+  teacher.press("f")
+  expect teacher.says("Path: S → B → D ⇢ A → C → T Enter pushes 2,")
+  teacher.press("\r")
+  expect teacher.is_over_at(14, "S→A 9 + B→D 5")
+  teacher.press("uu")
+  expect teacher.is_over_at(12, "A→C 4 + D→T 8")
+}
+
+test "widening can move the cut and leave the run over" {
+  var teacher = Teacher.built_in()
+  teacher.press("g\rf\re")
+  expect teacher.says("Pipe 1 of 5, S→A,")
+  teacher.press("10")
+  expect teacher.below()[0].ends_with("New capacity: 10")
+  teacher.press("\r")
+  expect teacher.flows().has("S→A 3/10") and teacher.is_over_at(5, "A→T 2 + B→T 3")
+
+  teacher.press("e")
+  expect teacher.says("Pipe 4 of 5, A→T,")
+  teacher.press(down + down + "3\r")
+  expect teacher.below().last() == "4. Narrowed S→A from 10 to 3"
+  expect teacher.is_over_at(5, "S→A 3 + S→B 2")
+}
+
+test "narrowing reroutes what it can, and loses the rest" {
+  var teacher = Teacher.built_in()
+  teacher.press("g\re" + up)
+  expect teacher.says("Pipe 5 of 5, B→T,")
+  teacher.press("2\r")
+  expect teacher.below().last() == "2. Narrowed B→T from 3 to 2: 1 rerouted, 0 lost"
+  expect teacher.flows() == ["A→B 2/3 -1", "A→T 1/2 +1", "B→T 2/2 -1", "S→A 3/3", "S→B 0/2"]
+  expect teacher.says("Greed is stuck at 3")
+
+  teacher.press("ue" + up + "0\r")
+  expect teacher.below().last() == "2. Narrowed B→T from 3 to 0: 2 rerouted, 1 lost"
+  expect teacher.flows() == ["A→B 0/3 -3", "A→T 2/2 +2", "B→T 0/0 -3", "S→A 2/3 -1", "S→B 0/2"]
+  expect teacher.is_over_at(2, "A→T 2 + B→T 0")
+}
+
+test "a loss only touches the pipes that carried it" {
+  var teacher = Teacher.built_in()
+  teacher.press("nng\rg\rf\re" + down.repeat(4))
+  expect teacher.header().ends_with(": 3") and teacher.says("Pipe 5 of 11, Ann→Cook,")
+  teacher.press("0\r")
+  expect teacher.below().last() == "4. Narrowed Ann→Cook from 1 to 0: 0 rerouted, 1 lost"
+  expect teacher.changed_flows() == ["Ann→Cook 0/0 -1", "Cook→T 0/1 -1", "S→Ann 0/1 -1"]
+  expect teacher.is_over_at(2, "Ann→Cook 0 + Dry→T 1 + Wash→T 1")
+}
+
+test "nothing is rerouted into the source" {
+  var teacher = Teacher.with_file(
+    "source S / sink T / junctions A B / S -> A 3 / A -> B 3 / B -> T 3 / B -> S 3 / S -> T 2"
+  )
+
+  teacher.press("g\re" + down + down + "0\r")
+  expect teacher.below().last() == "2. Narrowed B→T from 3 to 0: 2 rerouted, 1 lost"
+  expect teacher.flows() == ["A→B 0/3 -3", "B→S 0/3", "B→T 0/0 -3", "S→A 0/3 -3", "S→T 2/2 +2"]
+  expect teacher.is_over_at(2, "B→T 0 + S→T 2")
+}
+
+test "pipes between the same two junctions are changed one at a time" {
+  var teacher = Teacher.with_file("source S / sink T / S -> T 4 / S -> T 3")
+  teacher.press("g\re" + down + "2\r")
+  expect teacher.below().last() == "2. Narrowed S→T from 3 to 2"
+    and teacher.header().ends_with(": 4")
+  teacher.press("e1\r")
+  expect teacher.below().last() == "3. Narrowed S→T from 4 to 1: 2 rerouted, 1 lost"
+  expect teacher.is_over_at(3, "S→T 1 + S→T 2")
+}
+
+test "with no pipes, e does nothing" {
+  var teacher = Teacher.with_file("source S / sink T")
+  teacher.press("")
+  before = copy teacher.screen
+  teacher.press("e")
+  expect teacher.screen == before
+}
+
+test "other keys do nothing while the question is open, and it can be closed with no change" {
+  var teacher = Teacher.built_in()
+  teacher.press(right + down)
+  before = copy teacher.screen
+  expect teacher.says("Path: S → A Next (choice 2 of 2)")
+
+  teacher.press("e" + down)
+  asking = copy teacher.screen
+  expect teacher.below()[0] == "What if? Pipe 2 of 5, S→B, carries 0 of 2. New capacity:"
+  teacher.press(escape)
+  teacher.press("e7" + down)
+  for key in ["g", "u", "r", "o", "n", "p", "f", "a", "e", " ", "-", right, "\x1b[D", backspace] {
+    teacher.press(key)
+    expect teacher.screen == asking
+  }
+
+  for keys in ["\r", "e3\r", "e03\r", "e7" + escape, "e7" + backspace + "\r"] {
+    teacher.press(keys)
+    expect teacher.screen == before
+  }
+}
+
+test "a capacity that's too large is refused, and can be mended" {
+  var teacher = Teacher.built_in()
+  teacher.press(right + "e9223372036854775798\r")
+  expect teacher.says("New capacity: 9223372036854775798 That capacity is too large.")
+  teacher.press(backspace)
+  expect teacher.says("New capacity: 922337203685477579") and not teacher.says("too large")
+  teacher.press("7\r")
+  expect teacher.below()[0] == "Path: S"
+  expect teacher.below().last() == "1. Widened S→A from 3 to 9223372036854775797"
+}
+
+test "e pauses automatic play, and the help and quitting work meanwhile" {
+  var teacher = Teacher.built_in()
+  teacher.press("ae4")
+  asking = copy teacher.screen
+  expect not teacher.header().contains("Playing")
+  teacher.session.advance(10s)
+  teacher.press("?5")
+  expect teacher.lines().any(line => line.contains("Bars are junctions"))
+  teacher.press(each(escape, "\r"))
+  expect teacher.screen == asking
+  teacher.press("q")
+  expect teacher.session.has_quit()
+}
+
+test "automatic play stays greedy after a change that took flow back" {
+  var teacher =
+    Teacher.with_file("source S / sink T / junctions A / S -> T 1 / S -> A 9 / A -> T 9 / A -> T 5")
+
+  teacher.press("g\re" + down + "0\re" + down + "9\r")
+  expect teacher.says("Narrowed S→A from 9 to 0: 1 rerouted, 8 lost")
+  teacher.press("e5\ra")  // S → T is now the shortest path, but not the widest.
+  teacher.session.advance(1500ms)
+  teacher.press("")
+  expect teacher.says("Path: S → A → T Enter pushes 9.")
+}
