@@ -41,7 +41,7 @@ None.
 - The same file is always laid out in the same way. A change keeps the order of the junctions and pipes, though the gaps grow or shrink to fit the numbers.
 - e's question starts at the first red pipe, or else at pipe 1, counting in the file's order. With no pipes, e does nothing.
 - While the question is open, it takes the place of the path or the verdict, the line of keys gives its keys, and no next step is highlighted. Only its own keys, scrolling, help and quitting work.
-- Going to another pipe wraps around, clears what's typed, and brings that pipe into sight.
+- Going to another pipe wraps around, clears what's typed, and brings that pipe into sight. Both panes draw it in reverse video, with its numbers in brackets, as in `[4/4]`.
 - Enter with nothing typed, or with the same capacity, closes the question as Esc does. Zeros in front of a number are ignored.
 - If the capacities would add up to more than a file's may, Enter says `That capacity is too large.`, and keeps what's typed. The message stays until that's edited, or the pipe is left.
 - A change clears the path. It alters no flow if the pipe's flow still fits, and otherwise leaves the pipe exactly full.

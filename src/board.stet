@@ -70,6 +70,7 @@ pub fn Board.chosen(self) -> Step? {
 
 // The step that matters most at the moment, which the panes keep in sight.
 pub fn Board.step_of_interest(self) -> Step? {
+  if @question is some(asked) { return Step { pipe: asked.pipe, is_back: false } }
   cut = @run.final_cut() else return @chosen() else @run.route.last()
   Step { pipe: try cut.pipes.first(), is_back: false }
 }

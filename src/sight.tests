@@ -28,9 +28,10 @@ pub fn text_of(cells: [Cell]) -> Text { cells.map(cell => cell.text).join("") }
 pub fn pane(grid: Grid, title: Str) -> (Grid, Int) {
   for top, cells in grid {
     for left in 0..cells.size {
-      if cells[left].text != "╭" or not text_of(cells[left..]).starts_with("╭ {title}") { continue }
-
+      if cells[left].text != "╭" { continue }
       width = cells[left..].find_where(cell => cell.text == "╮") else panic("a pane has no side")
+      if not text_of(cells[left..left + width]).contains(" {title}") { continue }
+
       height = grid[top..].find_where(row => row[left].text == "╰") else panic("a pane has no end")
       return (
         grid[top + 1..top + height].map(row => copy row[left + 1..left + width]),

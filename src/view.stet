@@ -146,7 +146,8 @@ fn pane_panel(board: Board, panes: Panes, pane: Pane) {
     layout: board.layout.value,
     scale: panes.scale,
     origin: panes.origin(cell),
-    chosen: board.chosen(),
+    chosen: if board.question is none { board.chosen() } else { none },
+    marked: board.question?.pipe,
   }
 
   title = with_hint(pane_title(pane), panes.hidden_sides(cell), panes.size.0)

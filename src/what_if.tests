@@ -1,7 +1,10 @@
 // Changing a capacity, as the class sees it on a standard terminal.
+import random
 import extra/term_ui as ui
 import ./app { App }
-import ./lesson
+import ./lesson { Lesson }
+import ./network { Network, Pipe }
+import ./samples { random_network }
 import ./sight
 import ./view
 
@@ -21,6 +24,11 @@ fn Teacher.built_in() -> Teacher {
 fn Teacher.with_file(file: Str, size: (Int, Int) = (80, 24)) -> Teacher {
   loaded = lesson.parse(file.replace(" / ", "\n"), "Test")
   Teacher { app: App.new([loaded]), session: ui.Session.new(size) }
+}
+
+fn Teacher.with_network(take network: Network) -> Teacher {
+  loaded = Lesson { title: "Test", note: "", network }
+  Teacher { app: App.new([loaded]), session: ui.Session.new((80, 24)) }
 }
 
 fn Teacher.press(edit self, keys: Str) {
@@ -204,4 +212,64 @@ test "automatic play stays greedy after a change that took flow back" {
   teacher.session.advance(1500ms)
   teacher.press("")
   expect teacher.says("Path: S → A → T Enter pushes 9.")
+}
+
+// What a pane shows in brackets, going by its characters alone.
+fn Teacher.marks(self, title: Str) -> List<Text> {
+  text = sight.pane(@screen, title).0.map(row => sight.text_of(row)).join("")
+  text.split('[').list()[1..].map(rest => Text(rest.cut(']').0))
+}
+
+// Goes once round the pipes, starting from wherever the question opens.
+fn Teacher.expect_each_pipe_marked(edit self) {
+  flow = copy @app.board().run.flow
+  @press("e")
+  for _ in 0..flow.amounts.size {
+    @press("lj" + down)
+    pipe = @app.board().question?.pipe else panic("the question isn't open")
+    (amount, capacity) = (flow.amounts[pipe], flow.network.pipes[pipe].capacity)
+    [label] = @marks("Flow / capacity") else panic("the flow pane hasn't one mark")
+    expect sight.numbers_in(label)[..2] == [amount, capacity]
+    spare = if amount < capacity { capacity - amount } else { amount }
+    expect @marks("Spare capacity").has("{spare}")
+  }
+
+  @press(escape)
+  expect @marks("Flow / capacity").is_empty() and @marks("Spare capacity").is_empty()
+}
+
+test "the question's pipe is brought into sight and marked in both panes" (seed: u32) {
+  var teacher = Teacher.with_network(random_network(seed, most_junctions: 7))
+  teacher.press("f\r".repeat(random.new(seed).below(4)))
+  teacher.expect_each_pipe_marked()
+}
+
+test "so is a full pipe that's longer than the panes are wide" {
+  var pipes = List.filled_by(19, i => Pipe { from: i, to: i + 1, capacity: 10 + i })
+  pipes.push(Pipe { from: 0, to: 19, capacity: 77 })
+  names = List.filled_by(20, i => "J{i}")
+  var teacher = Teacher.with_network(Network { names, pipes, source: 0, sink: 19 })
+  teacher.press("g\r")
+  expect teacher.header().ends_with(": 77")
+  teacher.expect_each_pipe_marked()
+}
+
+test "a marked pipe is the only one that's highlighted, and still shows that it's in the cut" {
+  (keys, label, strokes) = each(("e" + down, "[0/2]", "─"), ("g\rf\re", "[3/3]", "═"))
+  var teacher = Teacher.built_in()
+  teacher.press(keys)
+  for title in ["Flow / capacity", "Spare capacity"] {
+    rows = sight.pane(teacher.screen, title).0
+    expect rows.count(row => row.any(cell => cell.style.reverse and not cell.is_name())) == 1
+  }
+
+  expect teacher.lines().any(line => line.contains("{strokes}{label}{strokes}"))
+}
+
+test "the panes can be scrolled while the question is open, and typing leaves them there" {
+  pipes = List.filled_by(40, i => Pipe { from: 0, to: 1, capacity: 10 + i })
+  var teacher = Teacher.with_network(Network { names: ["S", "T"], pipes, source: 0, sink: 1 })
+  teacher.press("e" + "j".repeat(20) + "5")
+  expect teacher.lines().any(line => line.contains(" 0/49 "))
+  expect teacher.says("Pipe 1 of 40, S→T, carries 0 of 10. New capacity: 5")
 }
