@@ -2,7 +2,7 @@
 import ./flow { Flow }
 import ./layout { Layout }
 import ./lesson { Lesson }
-import ./network { Step, has_same_shape }
+import ./network { Network, Step, has_same_shape }
 import ./question { Question, Reply }
 import ./reroute { is_adapted }
 import ./run { Run, shows_greediest }
@@ -19,12 +19,14 @@ pub type Command =
   | shortest
   | undo
   | restart
+  | restore  // restart with the file's capacities
   | play_or_pause
 
 pub type Board {
   pub readonly title: Text,
   pub readonly note: Text,
   pub readonly layout: Frozen<Layout>,
+  pub readonly original: Frozen<Network>,  // as the file has it
   pub readonly run: Run,
   pub readonly choice: Size = 0,  // a position in `choices()`
   // Whether every path that's left takes something back. No path does before the first push.
@@ -41,16 +43,25 @@ pub type Board {
   claim @choice == 0 or @choice < @run.choices().size
   claim if @question is some(asked) { asked.pipe < @run.flow.network.pipes.size }
 
-  // No command changes which junctions a pipe joins, or how the network is laid out.
-  claim every method {
-    has_same_shape(@run.flow.network, old @run.flow.network) and @layout == old @layout
-  }
+  // The network is the file's, apart from its capacities, and is always laid out in the same way.
+  claim has_same_shape(@run.flow.network, @original.value)
+  claim every method { @original == old @original and @layout == old @layout }
 
 pub fn Board.new(take lesson: Lesson) -> Board {
   claim result.run.flow.network == lesson.network and result.run.flow.total == 0
+  claim result.original.value == lesson.network
 
   layout = Frozen.of(Layout.of(lesson.network))
-  Board { title: lesson.title, note: lesson.note, layout, run: Run.new(lesson.network) }
+  original = Frozen.of(lesson.network)
+  Board { title: lesson.title, note: lesson.note, layout, original, run: Run.new(lesson.network) }
+}
+
+pub fn Board.is_changed(self) -> Bool {
+  claim result == any index, pipe in @run.flow.network.pipes {
+    pipe.capacity != @original.pipes[index].capacity
+  }
+
+  @run.flow.network.pipes != @original.pipes
 }
 
 // The steps that could come next, in the order that they're drawn from top to bottom.
@@ -88,8 +99,14 @@ spec fn is_pushed_along(before: Flow, path: [Step], after: Flow) -> Bool {
     }
 }
 
+spec fn is_start_of(network: Network, run: Run) -> Bool {
+  run.flow.network == network
+    and run.history.is_empty()
+    and every amount in run.flow.amounts { amount == 0 }
+}
+
 // What each command has to do to the run. In particular, f and then Enter always raise the flow.
-spec fn has_effect(command: Command, before: Run, after: Run) -> Bool {
+spec fn has_effect(command: Command, original: Network, before: Run, after: Run) -> Bool {
   match command {
     :confirm if before.is_at_sink() => after.flow.total > before.flow.total
       and is_pushed_along(before.flow, before.route, after.flow)
@@ -102,9 +119,8 @@ spec fn has_effect(command: Command, before: Run, after: Run) -> Bool {
       and (is_shortest_path(after.flow, after.route) or after.final_cut() is not none)
     :undo => after.flow
       == if before.history.last() is some(last) { last.before } else { before.flow }
-    :restart => after.flow.network == before.flow.network
-      and after.history.is_empty()
-      and every amount in after.flow.amounts { amount == 0 }
+    :restart => is_start_of(before.flow.network, after)
+    :restore => is_start_of(original, after)
     :follow | :confirm => after.flow == before.flow
   }
 }
@@ -120,7 +136,7 @@ spec fn moves_choice(command: Command, before: Int, after: Int, count: Int) -> B
 
 // Does what the user asked. Any command takes over from a run that's playing by itself.
 pub fn Board.apply(edit self, command: Command) {
-  claim has_effect(command, old @run, @run)
+  claim has_effect(command, @original.value, old @run, @run)
   claim moves_choice(command, old @choice, @choice, @run.choices().size)
 
   // The step that's taken is the one that was chosen.
@@ -171,7 +187,7 @@ pub fn Board.play_on(edit self) {
 }
 
 fn Board.perform(edit self, command: Command) {
-  claim has_effect(command, old @run, @run)
+  claim has_effect(command, @original.value, old @run, @run)
   claim moves_choice(command, old @choice, @choice, @run.choices().size)
   claim if command is :greediest and not old @is_greed_stuck {
     @run.is_at_sink() or @run.final_cut() is not none
@@ -198,6 +214,7 @@ fn Board.perform(edit self, command: Command) {
     :shortest => @run.find_shortest()
     :undo => @run.undo()
     :restart => @run = Run.new(@run.flow.network)
+    :restore => @run = Run.new(@original.value)
   }
 
   @choice = 0

@@ -23,6 +23,7 @@ const bindings: List<(Key, Command)> = [
   (:char('a'), :play_or_pause),
   (:char('u'), :undo),
   (:char('r'), :restart),
+  (:char('o'), :restore),
 ]
 
 // While the question is open, these and the digits take the place of those.
@@ -40,6 +41,8 @@ const scroll_keys: List<(Char, (Int, Int))> = [
   ('k', (0, -1)),
   ('l', (1, 0)),
 ]
+
+const changed_tag = " (changed)"
 
 const beat = 1500ms
 
@@ -103,11 +106,12 @@ fn header(app: App) {
   total = ": {flow.total}"
   ui.row(padding: (1, 0), style: Style { bold: true }, () => {
     ui.label(page + board.title, width: :fill)
+    if board.is_changed() { ui.label(changed_tag, width: :fixed(changed_tag.size)) }
     if board.is_playing {
       ui.label("  Playing (a pauses)", style: Style { color: :yellow })
     }
 
-    // If the row is too long, it's the names that are cut short, and not the total.
+    // If the row is too long, it's the names that are cut short, and not the tag or the total.
     ui.label("  Flow from {source} to {sink}", style: Style { color: :cyan })
     ui.label(total, style: Style { color: :cyan }, width: :fixed(total.size))
   })

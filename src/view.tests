@@ -464,6 +464,7 @@ const documented_commands: List<(Text, Command)> = [
   ("a", :play_or_pause),
   ("u", :undo),
   ("r", :restart),
+  ("o", :restore),
 ]
 
 // These only scroll, or do nothing.

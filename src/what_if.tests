@@ -49,6 +49,8 @@ fn Teacher.below(self) -> List<Text> {
     .filter(line => not line.is_empty())
 }
 
+fn Teacher.is_changed(self) -> Bool { @header().contains("(changed)") }
+
 fn Teacher.says(self, words: Str) -> Bool { @below().join(" ").contains(words) }
 
 fn Teacher.is_over_at(self, total: Int, cut: Str) -> Bool {
@@ -74,7 +76,7 @@ test "widening a red pipe reopens the run, and undo closes it again" {
   teacher.press("9\r")
   expect teacher.flows().has("A→C 4/9") and teacher.changed_flows().is_empty()
   expect teacher.arrows().all(arrow => arrow.style.color is not :red)
-  expect teacher.says("Greed is stuck at 12")
+  expect teacher.is_changed() and teacher.says("Greed is stuck at 12")
   expect teacher.below().last() == "4. Widened A→C from 4 to 9"
 
   teacher.press("f")
@@ -82,7 +84,7 @@ test "widening a red pipe reopens the run, and undo closes it again" {
   teacher.press("\r")
   expect teacher.is_over_at(14, "S→A 9 + B→D 5")
   teacher.press("uu")
-  expect teacher.is_over_at(12, "A→C 4 + D→T 8")
+  expect teacher.is_over_at(12, "A→C 4 + D→T 8") and not teacher.is_changed()
 }
 
 test "widening can move the cut and leave the run over" {
@@ -98,7 +100,7 @@ test "widening can move the cut and leave the run over" {
   expect teacher.says("Pipe 4 of 5, A→T,")
   teacher.press(down + down + "3\r")
   expect teacher.below().last() == "4. Narrowed S→A from 10 to 3"
-  expect teacher.is_over_at(5, "S→A 3 + S→B 2")
+  expect teacher.is_over_at(5, "S→A 3 + S→B 2") and not teacher.is_changed()
 }
 
 test "narrowing reroutes what it can, and loses the rest" {
@@ -114,6 +116,40 @@ test "narrowing reroutes what it can, and loses the rest" {
   expect teacher.below().last() == "2. Narrowed B→T from 3 to 0: 2 rerouted, 1 lost"
   expect teacher.flows() == ["A→B 0/3 -3", "A→T 2/2 +2", "B→T 0/0 -3", "S→A 2/3 -1", "S→B 0/2"]
   expect teacher.is_over_at(2, "A→T 2 + B→T 0")
+}
+
+test "each network keeps its changes, r keeps them too, and o drops them" {
+  var teacher = Teacher.built_in()
+  teacher.press("")
+  opening = copy teacher.screen
+  teacher.press("g\re" + up + "2\rue" + up + "0\r")
+  narrowed = copy teacher.screen
+  teacher.press("n")
+  expect teacher.header().starts_with("2/4") and not teacher.is_changed()
+  teacher.press("p")
+  expect teacher.screen == narrowed
+
+  teacher.press("r")
+  restarted = copy teacher.screen
+  expect teacher.header().ends_with(": 0") and teacher.is_changed()
+  expect teacher.flows() == ["A→B 0/3", "A→T 0/2", "B→T 0/0", "S→A 0/3", "S→B 0/2"]
+  teacher.press("u")
+  expect teacher.screen == restarted
+  teacher.press("g\r")
+  expect teacher.is_over_at(2, "A→T 2 + B→T 0")
+  teacher.press("o")
+  expect teacher.screen == opening
+}
+
+test "no title or name pushes (changed) or the total out of the header" {
+  (title, source) = (each("T", "Title ".repeat(40)), each("S", "Reservoir".repeat(9)))
+  var teacher = Teacher.with_file(
+    "title {title} / source {source} / sink T / {source} -> T 123 / {source} -> T 1",
+    (each(20, 40, 80), 24),
+  )
+
+  teacher.press("e124\rg\r" + each("", "a"))
+  expect teacher.is_changed() and teacher.header().ends_with(": 124")
 }
 
 test "a loss only touches the pipes that carried it" {
