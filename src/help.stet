@@ -15,7 +15,9 @@ const explanation = """
   g            find the greediest path: the widest that only goes forward
   f            find a shortest path, which may take flow back
   a            play the run automatically, or pause it
-  u r          undo a push, or restart
+  e            what if? change a pipe's capacity, during a run or after it
+  u r          undo a push or a change, or restart
+  o            bring back the file's capacities, and restart
   n p          go to the next or the previous network
   h j k l      scroll a large network
   PgUp PgDn    scroll the words below the panes

@@ -46,8 +46,28 @@ const changed_tag = " (changed)"
 
 const beat = 1500ms
 
-const key_summary =
-  "↑↓→← path  Enter push  g greedy  f find  a auto  u undo  n next  ? help  q quit"
+// Each key and what it does. These have to fit in 80 columns.
+const key_summary: List<(Text, Text)> = [
+  ("↑↓→←", "path"),
+  ("Enter", "push"),
+  ("g", "greedy"),
+  ("f", "find"),
+  ("a", "auto"),
+  ("e", "edit"),
+  ("u", "undo"),
+  ("n", "next"),
+  ("?", "help"),
+  ("q", "quit"),
+]
+
+const question_key_summary: List<(Text, Text)> = [
+  ("↑↓", "pipe"),
+  ("0-9", "capacity"),
+  ("Enter", "change"),
+  ("Esc", "cancel"),
+  ("?", "help"),
+  ("q", "quit"),
+]
 
 // This runs again after every key or timer, so change the state only inside a handler, such as
 // `if ui.is_pressed(…)`.
@@ -74,10 +94,20 @@ fn lesson_view(edit board: Board) {
     narration(board)
   })
 
-  ui.label(key_summary, style: Style { dim: true })
+  line_of_keys(if board.question is none { key_summary } else { question_key_summary })
 
   if board.question is none { take_commands(edit board) } else { take_replies(edit board) }
   if board.is_playing and ui.every("beat", beat) { board.play_on() }
+}
+
+// There's only room for one space between two keys, so it's their style that sets them apart.
+fn line_of_keys(summary: [(Text, Text)]) {
+  runs = summary.flat_map(((key, meaning)) => [
+    tui.Run { text: key, style: Style { bold: true } },
+    tui.Run { text: " {meaning} ", style: Style { dim: true } },
+  ])
+
+  ui.styled_text(runs, wraps: false)
 }
 
 fn take_commands(edit board: Board) {

@@ -98,7 +98,7 @@ test "the panes are stacked on a narrow screen, and side by side on a wide one" 
 
 test "every built-in lesson fits on a standard terminal" {
   var class = Class.new(built_in_lessons()[each(0..4)].network)
-  expect not class.press("").text().contains("scroll with")
+  expect not class.press(each("", "e", "g\re0\r")).text().contains("scroll with")
 }
 
 // A row of twenty junctions, whose pipes have the capacities 10, 11, 12 and so on.
@@ -211,9 +211,11 @@ test "playing ends with red pipes whose capacities add up to the flow" (sketch: 
 
 test "? opens the help, which fits the screen and holds the run still until it's closed" {
   var class = Class.new(trap())
-  expect class.press("").text().contains(key_summary)
+  expect class.press("").text().lines()[23].trim()
+    == "↑↓→← path Enter push g greedy f find a auto e edit u undo n next ? help q quit"
   screen = class.press("a?").text()
   expect screen.contains("Bars are junctions") and screen.contains("q            quit")
+  expect screen.contains("e            what if?") and screen.contains("o            bring back")
   _ = class.press("g")
   class.wait(3)
   expect class.app.board().run == after("").run

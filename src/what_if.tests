@@ -200,6 +200,7 @@ test "other keys do nothing while the question is open, and it can be closed wit
   teacher.press("e" + down)
   asking = copy teacher.screen
   expect teacher.below()[0] == "What if? Pipe 2 of 5, S→B, carries 0 of 2. New capacity:"
+  expect teacher.lines()[23] == "↑↓ pipe 0-9 capacity Enter change Esc cancel ? help q quit"
   teacher.press(escape)
   teacher.press("e7" + down)
   for key in ["g", "u", "r", "o", "n", "p", "f", "a", "e", " ", "-", right, "\x1b[D", backspace] {
