@@ -2,6 +2,7 @@
 // that's known of the run is then read off the screen.
 import random
 import extra/term_ui as ui
+import extra/tui { Frame }
 import ./app { App }
 import ./lesson
 import ./network { Network }
@@ -46,8 +47,9 @@ fn Screen.net_sent(self, name: Str) -> Int {
 fn is_dashed(arrow: Arrow) -> Bool { arrow.strokes is "╌" | "╍" }
 fn is_heavy(arrow: Arrow) -> Bool { arrow.strokes is "━" | "╍" }
 
-// A student at a terminal, and what the teacher knows of the file that's loaded.
-type Student { app: App, session: ui.Session, network: Network, best: Int }
+// A student at a terminal, and what the teacher knows of the file that's loaded. `network` has the
+// capacities that ought to be shown now, and `best` is the most that they can carry.
+type Student { app: App, session: ui.Session, file: Network, network: Network, best: Int }
 
 fn Student.new(take network: Network, size: (Int, Int)) -> Student {
   names = network.names
@@ -69,17 +71,31 @@ fn Student.new(take network: Network, size: (Int, Int)) -> Student {
   }
 
   loaded = App.new([lesson.parse(file, "Test")])
-  Student { app: loaded, session: ui.Session.new(size), best: least_cut(network), network }
+  Student {
+    app: loaded,
+    session: ui.Session.new(size),
+    best: least_cut(network),
+    file: network,
+    network,
+  }
+}
+
+fn Student.expect_network(edit self, take network: Network) {
+  @best = least_cut(network)
+  @network = network
 }
 
 fn Student.source(self) -> Text { @network.names[@network.source] }
 fn Student.sink(self) -> Text { @network.names[@network.sink] }
 
+fn Student.send(edit self, typed: Str) -> Frame {
+  @session.send_keys(typed)
+  @session.render((edit provider) => with ui.View = edit provider { view.show(edit @app) })
+}
+
 // Returns the screen after a key, which has to keep every rule.
 fn Student.press(edit self, key: Str) -> Screen {
-  @session.send_keys(key)
-  frame = @session.render((edit provider) => with ui.View = edit provider { view.show(edit @app) })
-  screen = Screen.of(sight.cells_of(frame))
+  screen = Screen.of(sight.cells_of(@send(key)))
   @expect_the_file(screen)
   @expect_a_flow(screen)
   @expect_the_end_only_at_a_cut(screen)
@@ -93,11 +109,16 @@ fn Student.expect_the_file(self, screen: Screen) {
   expect screen.junctions.map(junction => junction.name).sorted() == names.sorted()
   expect screen.pipes.map(pipe => (pipe.flow.from, pipe.flow.to, pipe.capacity)).sorted()
     == @network.pipes.map(pipe => (names[pipe.from], names[pipe.to], Int(pipe.capacity))).sorted()
+  expect screen.header.contains("(changed)") == (@network != @file)
 }
 
-// Rules 1 and 2.
+// Rules 1, 2 and 12.
 fn Student.expect_a_flow(self, screen: Screen) {
-  for pipe in screen.pipes { expect 0 <= pipe.amount <= pipe.capacity }
+  for pipe in screen.pipes {
+    expect 0 <= pipe.amount <= pipe.capacity
+    if pipe.flow.to == @source() or pipe.flow.from == @sink() { expect pipe.amount == 0 }
+  }
+
   for name in @network.names {
     if name != @source() and name != @sink() { expect screen.net_sent(name) == 0 }
   }
@@ -151,6 +172,8 @@ const keys: List<Text> = [
   "\x1b[A", "\x1b[B", "\x1b[B", "\x1b[C", "\x1b[D", "\x1b", "\r", "\r", "\r", "\r", " ", "g", "f",
   "u", "r",
 ]
+
+const keys_with_changes: List<Text> = keys + ["u", "u", "u", "o"]
 
 // The heavy arrows of the spare pane, in the order that they're followed from the source.
 fn Screen.route(self, source: Str) -> List<Arrow> {
@@ -232,29 +255,93 @@ fn Student.expect_a_push(self, before: Screen, after: Screen, number: Int) {
 
 fn Screen.labels(self) -> List<Text> { @pipes.map(pipe => pipe.flow.label) }
 
-// Presses keys at random, and then finishes the run with f and Enter.
-fn Student.play(edit self, seed: u32) {
+// Gives some pipe another capacity, below `limit`, and returns the screen after that.
+fn Student.change_a_pipe(
+  edit self,
+  before: Screen,
+  edit rng: random.Rng,
+  limit: Int,
+  number: Int,
+) -> Screen {
+  asked = @send("e" + "\x1b[B".repeat(rng.below(@network.pipes.size))).text()
+  question = asked.cut_text("What if? Pipe ").1 else panic("there's no question")
+  [place, "of", _, name, "carries", carried, "of", was, ..] =
+    question.words().list() else panic("it reads {question}")
+  index = sight.numbers_in(place)[0] - 1
+  pipe = @network.pipes[index]
+  pipe_name = "{@network.names[pipe.from]}→{@network.names[pipe.to]}"
+  expect name == "{pipe_name}," and was == "{pipe.capacity}."
+
+  amount = sight.numbers_in(carried)[0]
+  var capacity = rng.below(if amount > 0 and rng.below(3) > 0 { amount } else { limit - 1 })
+  if capacity == pipe.capacity { capacity += 1 }
+  var changed = @network
+  changed.pipes[index].capacity = capacity
+  @expect_network(changed)
+  after = @press("{capacity}\r")
+
+  // Rules 10 and 11.
+  (total_before, total) = (before.net_sent(@source()), after.net_sent(@source()))
+  expect total == min(total_before, @best)
+  (excess, lost) = (max(amount - capacity, 0), total_before - total)
+  verb = if capacity < pipe.capacity { "Narrowed" } else { "Widened" }
+  counts = if excess > 0 { ": {excess - lost} rerouted, {lost} lost" } else { "" }
+  expect after.words.contains(
+    " {number}. {verb} {pipe_name} from {pipe.capacity} to {capacity}{counts} "
+  )
+
+  expect after.route(@source()).is_empty()
+  for at, shown in after.pipes {
+    expect shown.change == shown.amount - before.pipes[at].amount
+    if excess == 0 { expect shown.change == 0 }
+  }
+
+  after
+}
+
+// Presses keys at random, and then finishes the run with f and Enter. If there's a `limit`, it also
+// changes capacities to less than that, and presses o.
+fn Student.play(edit self, seed: u32, limit: Int? = none) {
   var rng = random.new(seed), screen = @press(""), turn = 0
-  var history: List<List<Text>> = [screen.labels()]  // at the start, and after each push
+
+  // What was shown at the start, and after each push or change.
+  var history: List<(Network, List<Text>)> = [(@network, screen.labels())]
   while turn < 25 or screen.net_sent(@source()) < @best {
+    turn += 1
+    if turn <= 25 and limit is some(most) and rng.below(4) == 0 {
+      screen = @change_a_pipe(screen, edit rng, most, history.size)
+      history.push((@network, screen.labels()))
+      continue
+    }
+
     is_at_sink = screen.route(@source()).last()?.to == @sink()
-    key: Str = if turn < 25 { keys[rng.below(keys.size)] } else if is_at_sink { "\r" } else { "f" }
+    key: Str = if turn > 25 or (limit is not none and rng.below(2) == 0) {
+      if is_at_sink { "\r" } else { "f" }
+    } else if limit is not none {
+      keys_with_changes[rng.below(keys_with_changes.size)]
+    } else {
+      keys[rng.below(keys.size)]
+    }
+
+    if key == "u" and history.size > 1 { _ = history.pop() }
+    if key is "u" | "o" {
+      @expect_network(if key == "o" { @file } else { history[history.size - 1].0 })
+    }
+
     next = @press(key)
     if next.net_sent(@source()) < @best { @expect_true_route(next) }
     match key {
       "\r" | " " if is_at_sink => {
         @expect_a_push(screen, next, history.size)
-        history.push(next.labels())
+        history.push((@network, next.labels()))
       }
       "f" => expect next.net_sent(@source()) == @best or next.route(@source()).last()?.to == @sink()
-      "u" => if history.size > 1 { _ = history.pop() }
-      "r" => history.truncate(1)
+      "r" | "o" => history = [(@network, next.pipes.map(pipe => "0/{pipe.capacity}"))]
       else => {}
     }
 
-    expect next.labels() == history.last()
+    expect next.labels() == history.last()?.1
     screen = next
-    turn += 1
   }
 }
 
@@ -267,4 +354,16 @@ test "every screen of a run keeps every rule, with the panes stacked or side by 
 test "so does every screen of a built-in lesson, on a standard terminal" (seed: u32) {
   var student = Student.new(app.built_in_lessons()[Int(seed) % 4].network, (80, 24))
   student.play(seed)
+}
+
+test "so does every screen of a run with changes and undos" (seed: u32) {
+  size = if seed % 2 == 0 { (150, 56) } else { (300, 30) }
+  network = random_network(seed, most_junctions: 6)
+  var student = Student.new(network, size)
+  student.play(seed, limit: 2 + (network.pipes.map(pipe => pipe.capacity).max() else 0))
+}
+
+test "so does every screen of a built-in lesson that's changed" (seed: u32) {
+  var student = Student.new(app.built_in_lessons()[Int(seed) % 4].network, (80, 24))
+  student.play(seed, limit: 10)
 }

@@ -60,7 +60,23 @@ fn main() {
   trap = "junctions A B\nS -> A 3\nS -> B 2\nA -> B 3\nA -> T 2\nB -> T 3"
   play(trap, [("g\r", "Greed is stuck at 3"), ("a", "The flow is 5 and the cut's capacity is 5")])
   play("S -> T 9223372036854775806\nS -> T 1", [("g\rg\r", "The flow is 9223372036854775807")])
+  play(trap, [
+    ("g\re\x1b[A", "Pipe 5 of 5, B→T, carries 3 of 3."),
+    ("0\r", "2. Narrowed B→T from 3 to 0: 2 rerouted, 1 lost"),
+  ])
+
+  play("S -> T 9223372036854775806\nS -> T 1", [
+    ("g\re9223372036854775807\r", "That capacity is too large."),
+    ("\x7f".repeat(19) + "0\r", "9223372036854775805 lost"),
+  ])
 
   finish = "f\r".repeat(100)
   play(large_network(), [("g\r", "Flow from S to T: 1"), (finish, "The flow is 100 and")])
+
+  // One wide pipe is blocked, so 100 paths of 101 steps have to take what they can of its flow.
+  play("S -> T 150\n" + large_network(), [
+    ("g\r", "Flow from S to T: 150"),
+    ("e0\r", "Flow from S to T: 100"),
+    ("u", "Flow from S to T: 150"),
+  ])
 }
