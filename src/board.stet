@@ -5,7 +5,7 @@ import ./lesson { Lesson }
 import ./network { Network, Step, has_same_shape }
 import ./question { Question, Reply }
 import ./reroute { is_adapted }
-import ./run { Run, shows_greediest }
+import ./run { Run, is_same_but_for_route, shows_greediest }
 import ./search { is_forward_path, is_shortest_path }
 
 pub type Command =
@@ -111,17 +111,17 @@ spec fn has_effect(command: Command, original: Network, before: Run, after: Run)
     :confirm if before.is_at_sink() => after.flow.total > before.flow.total
       and is_pushed_along(before.flow, before.route, after.flow)
     :previous_choice | :next_choice | :play_or_pause => after == before
-    :step_back =>
-      after.flow == before.flow and after.route == before.route[..max(before.route.size - 1, 0)]
-    :clear_route => after.flow == before.flow and after.route.is_empty()
-    :greediest => after.flow == before.flow and shows_greediest(after)
-    :shortest => after.flow == before.flow
+    :step_back => is_same_but_for_route(after, before)
+      and after.route == before.route[..max(before.route.size - 1, 0)]
+    :clear_route => is_same_but_for_route(after, before) and after.route.is_empty()
+    :greediest => is_same_but_for_route(after, before) and shows_greediest(after)
+    :shortest => is_same_but_for_route(after, before)
       and (is_shortest_path(after.flow, after.route) or after.final_cut() is not none)
     :undo => after.flow
       == if before.history.last() is some(last) { last.before } else { before.flow }
     :restart => is_start_of(before.flow.network, after)
     :restore => is_start_of(original, after)
-    :follow | :confirm => after.flow == before.flow
+    :follow | :confirm => is_same_but_for_route(after, before)
   }
 }
 

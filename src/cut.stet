@@ -66,6 +66,25 @@ pub proof fn is_met_when_full(flow: Flow, is_near: [Bool]) {
   total_crosses(flow, is_near)
 }
 
+// If flow leaves some junctions and none enters them, the source is one of them and the sink isn't.
+pub proof fn comes_from_the_source(flow: Flow, is_near: [Bool], pipe: Size) {
+  require is_near.size == flow.network.names.size, pipe < flow.network.pipes.size
+  require leaves(flow.network.pipes[pipe], is_near), flow.amounts[pipe] > 0
+  require every index, each_pipe in flow.network.pipes {
+    if enters(each_pipe, is_near) { flow.amounts[index] == 0 }
+  }
+
+  claim splits(flow.network, is_near)
+
+  total_crosses(flow, is_near)
+  sum_le(
+    range_list(0, flow.network.pipes.size),
+    i => if i == pipe { 1 } else { 0 },
+    i => crossing(flow.network.pipes, flow.amounts, is_near, i),
+  )
+  only_term(flow.network.pipes.size, pipe, 1)
+}
+
 // What a pipe carries out of the near side, which is negative if it carries flow in.
 spec fn crossing(pipes: [Pipe], amounts: [Amount], is_near: [Bool], index: Int) -> Int {
   pipe = pipes.get(index) else return 0
@@ -81,19 +100,28 @@ spec fn share(pipes: [Pipe], amounts: [Amount], is_near: [Bool], index: Int, jun
   if pipe.from == junction { amount } else if pipe.to == junction { -amount } else { 0 }
 }
 
-// The total is what leaves the near side, less what enters it. To see that, add up a table of
-// shares. By junctions, all but the source's add up to 0. By pipes, all but those that cross do.
+// The total if this junction is on the near side, and otherwise 0.
+spec fn total_if_near(flow: Flow, is_near: [Bool], junction: Int) -> Int {
+  if is_near.get(junction) == true { flow.total } else { 0 }
+}
+
+// What leaves the near side, less what enters it, is what the source adds there and the sink takes.
+// To see that, add up a table of shares. By junctions, all but those two add up to 0. By pipes, all
+// but those that cross do.
 proof fn total_crosses(flow: Flow, is_near: [Bool]) {
-  require splits(flow.network, is_near)
-  claim flow.total == range_list(0, flow.network.pipes.size)
+  require is_near.size == flow.network.names.size
+
+  spec added = total_if_near(flow, is_near, flow.network.source)
+  spec taken = total_if_near(flow, is_near, flow.network.sink)
+  claim added - taken == range_list(0, flow.network.pipes.size)
     .sum(i => crossing(flow.network.pipes, flow.amounts, is_near, i))
 
-  pipes = flow.network.pipes
+  (pipes, source, sink) = (flow.network.pipes, flow.network.source, flow.network.sink)
   junctions = range_list(0, is_near.size)
   indexes = range_list(0, pipes.size)
   prove every junction in junctions {
     indexes.sum(i => share(pipes, flow.amounts, is_near, i, junction))
-      == if junction == flow.network.source { Int(flow.total) } else { 0 }
+      == if junction == source { added } else if junction == sink { -taken } else { 0 }
   } by {
     shares_of_junction(pipes, flow.amounts, is_near, junction)
   }
@@ -109,10 +137,10 @@ proof fn total_crosses(flow: Flow, is_near: [Bool]) {
     junctions,
     indexes,
     (junction, i) => share(pipes, flow.amounts, is_near, i, junction),
-    junction => if junction == flow.network.source { Int(flow.total) } else { 0 },
+    junction => if junction == source { added } else if junction == sink { -taken } else { 0 },
     i => crossing(pipes, flow.amounts, is_near, i),
   )
-  only_term(is_near.size, flow.network.source, flow.total)
+  only_two_terms(is_near.size, source, added, sink, -taken)
 }
 
 proof fn shares_of_junction(pipes: [Pipe], amounts: [Amount], is_near: [Bool], junction: Int) {
@@ -133,4 +161,11 @@ proof fn only_term(count: Int, at: Int, term: Int) {
   require 0 <= at
   claim range_list(0, count).sum(i => if i == at { term } else { 0 })
     == if at < count { term } else { 0 }
+}
+
+proof fn only_two_terms(count: Int, one_at: Int, one: Int, other_at: Int, other: Int) {
+  require 0 <= one_at, 0 <= other_at, one_at != other_at
+  claim range_list(0, count)
+      .sum(i => if i == one_at { one } else if i == other_at { other } else { 0 })
+    == (if one_at < count { one } else { 0 }) + (if other_at < count { other } else { 0 })
 }

@@ -46,7 +46,7 @@ pub type Run {
 spec fn gained(history: [Frozen<Entry>]) -> Int { history.sum(entry => entry.gain()) }
 
 // Whether two runs differ at most in the route that's being chosen.
-spec fn is_same_but_for_route(one: Run, other: Run) -> Bool {
+pub spec fn is_same_but_for_route(one: Run, other: Run) -> Bool {
   one.flow == other.flow and one.outlook == other.outlook and one.history == other.history
 }
 
