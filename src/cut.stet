@@ -77,6 +77,8 @@ pub proof fn comes_from_the_source(flow: Flow, is_near: [Bool], pipe: Size) {
   claim splits(flow.network, is_near)
 
   total_crosses(flow, is_near)
+
+  // No pipe takes away from what crosses, and this one adds at least 1.
   sum_le(
     range_list(0, flow.network.pipes.size),
     i => if i == pipe { 1 } else { 0 },

@@ -201,6 +201,8 @@ fn Flow.amounts_after(self, path: [Step], amount: Amount, start: Size, goal: Siz
   var amounts = @amounts
   for done, step in path {
     invariant amounts.size == @network.pipes.size
+
+    // Each step so far has moved the amount through its pipe.
     invariant every i in 0..done {
       amounts[path[i].pipe]
         == @amounts[path[i].pipe] + if path[i].is_back { -amount } else { amount }

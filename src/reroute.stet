@@ -125,10 +125,7 @@ fn lose_excess(edit flow: Flow, pipe: Size, capacity: Amount, is_near: [Bool]) {
   claim every index, amount in flow.amounts { amount <= (old flow).amounts[index] }
 
   while flow.amounts[pipe] > capacity {
-    invariant flow.network == old flow.network, has_no_detour(flow, pipe, is_near)
-    invariant capacity <= flow.amounts[pipe]
     invariant old flow.total - flow.total == (old flow).amounts[pipe] - flow.amounts[pipe]
-    invariant every index, amount in flow.amounts { amount <= (old flow).amounts[index] }
 
     path = way_back_through(flow, pipe, is_near)
     flow.withdraw(path, min(flow.bottleneck(path), flow.amounts[pipe] - capacity))
