@@ -22,7 +22,7 @@ None.
 - A push always sends all that its path has room for.
 - If several cuts limit the total equally, the one shown is the one nearest the source.
 - The cut's pipes are clear without color. Its two sides needn't be, and a junction whose bar is too short for a █ or a ▒ shows its side only by color.
-- A network's size has no limit. Each push or change keeps a copy of the network for undo, so 2,000 pushes through 2,000 pipes take 130 MB.
+- A network's size has no limit. Each push or change keeps a copy of the network for undo, so 2,000 pushes through 2,000 pipes take 130 MB. A change reroutes all of its excess at one key, so thousands of detours through 10,000 pipes hold the screen still for about half a minute.
 - Names are compared exactly, even if they look alike. É as one character and É as two are different junctions.
 - A pipe from a junction to itself is refused, and so is one that names a junction that wasn't declared.
 - `source`, `sink` and `junctions` are allowed as names. So with a junction called `junctions`, a mistyped pipe such as `junctions -T 3` declares the junctions `-T` and `3`, which the picture then shows.
@@ -38,7 +38,7 @@ None.
 - Greed is stuck whenever only paths that take flow back are left, whoever chose the pushes. Then g clears the path, even one that's half chosen, and the words say why.
 - Automatic play is greedy until greed is stuck or a push has taken something back, and uses shortest paths from then on. A change never counts as taking back. Any command that works on the run pauses it, and so do e and the help. It waits while another network is shown.
 - Each network keeps its run and its changes while another is shown. Nothing is saved at the end.
-- The same file is always laid out in the same way. A change keeps the order of the junctions and pipes, though the gaps grow or shrink to fit the numbers.
+- The same file is always laid out in the same way. A change keeps the order of the junctions and pipes, though the gaps grow or shrink to fit the numbers. So on 80 columns, a capacity of two digits makes lesson 2 or 4 scroll.
 - e's question starts at the first red pipe, or else at pipe 1, counting in the file's order. With no pipes, e does nothing.
 - While the question is open, it takes the place of the path or the verdict, the line of keys gives its keys, and no next step is highlighted. Only its own keys, scrolling, help and quitting work.
 - Going to another pipe wraps around, clears what's typed, and brings that pipe into sight. Both panes draw it in reverse video, with its numbers in brackets, as in `[4/4]`.

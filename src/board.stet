@@ -156,8 +156,8 @@ pub fn Board.pause(edit self) {
 
 // One beat of a run that's playing by itself, which either shows a path or pushes along it.
 //
-// It doesn't go back to greed once something has been taken back. Shortest paths alone finish in a
-// number of pushes that doesn't depend on the capacities, and a mix of the two may not.
+// It doesn't go back to greed once a push has taken something back. Shortest paths alone finish in
+// a number of pushes that doesn't depend on the capacities, and a mix of the two may not.
 pub fn Board.play_on(edit self) {
   // It never stalls.
   claim if (old @run).is_at_sink() {
@@ -166,7 +166,7 @@ pub fn Board.play_on(edit self) {
     @run.flow == old @run.flow and (@run.is_at_sink() or @run.final_cut() is not none)
   }
 
-  // It shows the greediest path until greed is stuck or something has been taken back, and then a
+  // It shows the greediest path until greed is stuck or a push has taken something back, and then a
   // shortest one.
   claim if not (old @run).is_at_sink() and @run.final_cut() is none {
     if @is_greed_stuck or @run.history.any(entry => entry.takes_back()) {
@@ -176,7 +176,7 @@ pub fn Board.play_on(edit self) {
     }
   }
 
-  // Once something has been taken back, it shows the path that f would.
+  // Once a push has taken something back, it shows the path that f would.
   claim if not (old @run).is_at_sink() and (old @run).history.any(entry => entry.takes_back()) {
     if @run.outlook is :path(path) { @run.route == path }
   }
