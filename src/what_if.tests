@@ -310,3 +310,12 @@ test "the panes can be scrolled while the question is open, and typing leaves th
   expect teacher.lines().any(line => line.contains(" 0/49 "))
   expect teacher.says("Pipe 1 of 40, S→T, carries 0 of 10. New capacity: 5")
 }
+
+test "on a small screen, what's typed and its refusal stay in sight" {
+  size = (each(30, 80, 200), each(7, 11, 12, 14))
+  var teacher = Teacher.with_file("source S / sink T / S -> T 4 / S -> T 3", size)
+  teacher.press("g\rg\re9223372036854775805")
+  expect teacher.lines().any(line => line.contains("9223372036854775805"))
+  teacher.press("\r")
+  expect teacher.lines().any(line => line.contains("That capacity is too large."))
+}
