@@ -13,7 +13,7 @@ import ./view
 // One pipe, as the two panes show it. `change` is what the last push is said to have added.
 data Shown { flow: Arrow, spare: List<Arrow>, amount: Int, capacity: Int, change: Int }
 
-// `words` is all that's below the panes, in one line.
+// `words` is all that's below the panes, in one line, without the scroll bar.
 data Screen { header: Text, junctions: List<Junction>, pipes: List<Shown>, words: Text }
 
 fn Screen.of(grid: Grid) -> Screen {
@@ -35,7 +35,13 @@ fn Screen.of(grid: Grid) -> Screen {
     header: sight.text_of(grid[0]).trim(),
     junctions: flow.junctions,
     pipes,
-    words: grid[below..].map(row => sight.text_of(row)).join(" ").words().list().join(" "),
+    words: grid[below..]
+      .map(row => sight.text_of(row))
+      .join(" ")
+      .replace("┃", " ")
+      .words()
+      .list()
+      .join(" "),
   }
 }
 
