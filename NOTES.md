@@ -1,7 +1,7 @@
 # Notes
 
 ## Open questions about the spec
-None.
+- What should Enter do with a typed amount that's 0, or more than the path has room for? The ticket doesn't say. Pushing it would break rule 4 or rule 1, and pushing another amount would break rule 13, so it's refused.
 
 ## What must always hold
 1. No pipe carries more than the capacity shown, or less than nothing.
@@ -16,10 +16,16 @@ None.
 10. After a change of capacity, the total is what it was before, or the most that the changed network can carry, whichever is less.
 11. The total is the listed pushes, less what the listed changes lost.
 12. Nothing flows into the source or out of the sink.
+13. A typed push changes each pipe on its path by the amount typed, and changes no other pipe.
+14. With no amount typed, a push sends all that its path has room for, and Backspace steps back. An amount that was forgotten or deleted affects no later key.
 
 ## Other rules that a user would notice
 - A path never visits a junction twice, and stops at the sink.
-- A push always sends all that its path has room for.
+- Once the path reaches the sink, digits type an amount, which pauses automatic play and leaves the panes where they were scrolled to. Short of the sink, digits do nothing at all.
+- If the amount is 0, or more than the path has room for, the words say so as soon as it's typed. Enter and Space then push nothing, and keep the path and the digits.
+- Zeros in front of an amount don't alter it, but each is a digit for Backspace to delete.
+- An amount is forgotten by its push, by a change of capacity, and by ←, Esc, g, f, a, u, r and o, even if that key has nothing else to do. ↑, ↓, → and scrolling keep it.
+- An amount waits while the help, e's question or another network is shown, and keys pressed there don't touch it. A question that closes with no change keeps it.
 - If several cuts limit the total equally, the one shown is the one nearest the source.
 - The cut's pipes are clear without color. Its two sides needn't be, and a junction whose bar is too short for a █ or a ▒ shows its side only by color.
 - A network's size has no limit. Each push or change keeps a copy of the network for undo, so 2,000 pushes through 2,000 pipes take 130 MB. A change reroutes all of its excess at one key, so thousands of detours through 10,000 pipes hold the screen still for about half a minute.
