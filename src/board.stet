@@ -206,7 +206,7 @@ fn Board.perform(edit self, command: Command) {
     :previous_choice => return @move_choice(-1)
     :next_choice => return @move_choice(1)
     :step_back => return @step_back()
-    :confirm if @run.is_at_sink() => @run.push()
+    :confirm if @run.is_at_sink() => @run.push(@run.room())
     // allow(slow-guard): checking the route once for each key costs nothing that a user would notice.
     :follow | :confirm => @run.extend_route(@chosen() else return)
     :clear_route => @run.clear_route()

@@ -15,7 +15,7 @@ fn drawn_on(layout: Layout, run: Run, pane: Pane) -> Text {
 fn after_greed() -> Run {
   var run = Run.new(trap())
   _ = run.find_greediest()
-  run.push()
+  run.push(run.room())
   run
 }
 
@@ -30,7 +30,7 @@ test "the spare pane shows what could be sent back" {
 test "the flow pane shows what was taken back, and the cut" {
   var run = after_greed()
   run.find_shortest()
-  run.push()
+  run.push(run.room())
   expect drawn(run, :flow) == """
     ███══ 3/3 ══▶ A ━━━━━━━━━━━━━━ 2/2 +2 ▶ T
      S           ▒▒▒━ 1/3 -2 ▶ B ━━ 3/3 ━━▶▒▒▒
@@ -42,7 +42,7 @@ test "wide names and the largest numbers fit" {
   pipes: List<Pipe> = [Pipe { from: 0, to: 1, capacity: Int.max_value() }]
   var run = Run.new(Network { names: ["泉", "Harbor"], pipes, source: 0, sink: 1 })
   run.find_shortest()
-  run.push()
+  run.push(run.room())
   expect drawn(run, :flow)
     == "   泉   ═ 9223372036854775807/9223372036854775807 +9223372036854775807 ▶ Harbor"
 }
@@ -51,7 +51,7 @@ test "so does a loss that's longer than any capacity that's left" {
   pipes: List<Pipe> = [Pipe { from: 0, to: 1, capacity: 1_000_000 }]
   var run = Run.new(Network { names: ["S", "T"], pipes, source: 0, sink: 1 })
   run.find_shortest()
-  run.push()
+  run.push(run.room())
   run.change_capacity(0, 1)
   expect drawn(run, :flow) == " S ══════ 1/1 -999999 ═════▶ T"
 }
@@ -96,7 +96,7 @@ test "both panes show every pipe's true numbers, at every stage" (sketch: Sketch
 
     if run.final_cut() is not none { break }
     if not run.find_greediest() { run.find_shortest() }
-    run.push()
+    run.push(run.room())
   }
 }
 
@@ -162,7 +162,7 @@ fn expect_true_cut(network: Network) {
   var run = Run.new(network)
   while run.final_cut() is none {
     if not run.find_greediest() { run.find_shortest() }
-    run.push()
+    run.push(run.room())
   }
 
   for scale in scales(network) {
@@ -215,7 +215,7 @@ test "a scrolled pane shows its part of the whole picture" (seed: u32, left: u8,
   network = random_network(seed, most_junctions: 8)
   (layout, scale, pane) = (Layout.of(network), scales(network)[Int(seed) % 4], each(Pane.all))
   var run = Run.new(network)
-  if run.find_greediest() { run.push() }
+  if run.find_greediest() { run.push(run.room()) }
   whole = whole_picture(run, layout, scale, pane)
   named = sight.named_in_every_row(whole)
 
@@ -257,7 +257,7 @@ test "wherever a pane's edges fall, each number and name is whole or has a …" 
   network = random_network(seed, most_junctions: 5)
   (layout, scale, pane) = (Layout.of(network), scales(network)[Int(seed) % 4], each(Pane.all))
   var run = Run.new(network)
-  if run.find_greediest() { run.push() }
+  if run.find_greediest() { run.push(run.room()) }
   whole = whole_picture(run, layout, scale, pane)
   true_words = whole.map(cells => words_in(cells))
 

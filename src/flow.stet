@@ -119,23 +119,21 @@ pub fn Flow.bottleneck(self, steps: [Step]) -> Amount {
   least
 }
 
-// Sends as much as the path has room for, and returns how much that was.
-pub fn Flow.push(edit self, path: [Step]) -> Amount {
+// Sends an amount along a path that has room for it.
+pub fn Flow.push(edit self, path: [Step], amount: Amount) {
   proved require @is_path(path)
-  claim result > 0 and @total == old @total + result
-  claim result == (old self).bottleneck(path)
+  proved require every step in path { amount <= @spare(step) }
+  claim @total == old @total + amount
   claim @network == old @network
 
   // Each step's pipe gains that amount, or loses it if the step goes back. No other pipe changes.
-  claim every step in path { @spare(step) == (old self).spare(step) - result }
+  claim every step in path { @spare(step) == (old self).spare(step) - amount }
   claim every pipe, carried_now in @amounts {
     carried_now == (old @amounts)[pipe] or any step in path { step.pipe == pipe }
   }
 
-  amount = @bottleneck(path)
   @amounts = @amounts_after(path, amount, @network.source, @network.sink)
   @total += amount
-  amount
 }
 
 // Takes an amount out of one pipe, and sends it to that pipe's far end by a detour.

@@ -1,6 +1,6 @@
 import random
 import ./network { Network, Pipe }
-import ./samples { Sketch, back, forward, least_cut, random_network, trap }
+import ./samples { Sketch, back, fill, forward, least_cut, random_network, trap }
 
 // Junction 0 is the source, and 1 is the sink. Each pipe is its two ends and its capacity.
 fn flow_through(pipes: [(Size, Size, Amount)], paths: [List<Size>]) -> Flow {
@@ -11,7 +11,7 @@ fn flow_through(pipes: [(Size, Size, Amount)], paths: [List<Size>]) -> Flow {
     sink: 1,
   })
 
-  for path in paths { _ = flow.push(path.map(pipe => forward(pipe))) }
+  for path in paths { fill(edit flow, path.map(pipe => forward(pipe))) }
   flow
 }
 
@@ -20,7 +20,7 @@ test "an excess is rerouted, taking flow back if need be, and only the rest is l
     each((9, 0, 0, [3, 0, 3, 0, 3]), (2, 1, 0, [3, 0, 2, 1, 2]), (0, 2, 1, [2, 0, 0, 2, 0]))
 
   var flow = Flow.new(trap())
-  _ = flow.push([forward(0), forward(2), forward(4)])
+  fill(edit flow, [forward(0), forward(2), forward(4)])
   expect change_capacity(edit flow, 4, capacity) == Excess { rerouted, lost }
   expect flow.amounts == amounts and flow.total == 3 - lost
 }
@@ -106,7 +106,7 @@ fn push_and_change(network: Network, seed: u32) {
     for _ in 0..3 {
       steps = flow.open_steps().filter(_ => rng.below(4) > 0)
       if search.explore(flow, steps, network.source, network.sink) is :path(path) {
-        _ = flow.push(path)
+        fill(edit flow, path)
       }
     }
 

@@ -160,19 +160,26 @@ pub fn Run.find_greediest(edit self) -> Bool {
   not @route.is_empty()
 }
 
-// Pushes all that the route has room for.
-pub fn Run.push(edit self) {
+// The most that could be pushed along the route.
+pub fn Run.room(self) -> Amount {
   require @is_at_sink()
+
+  @flow.bottleneck(@route)
+}
+
+// Pushes an amount along the route.
+pub fn Run.push(edit self, amount: Amount) {
+  require @is_at_sink(), 0 < amount <= @room()
   claim @flow.total > old @flow.total and @flow.network == old @flow.network
-  claim @flow.total == old @flow.total + (old @flow).bottleneck(old @route)
+  claim @flow.total == old @flow.total + amount
 
   // Each step loses that much room, and no other pipe changes.
   claim every step in old @route {
     @flow.spare(step) == (old @flow).spare(step) - (@flow.total - old @flow.total)
   }
 
-  claim every pipe, amount in @flow.amounts {
-    amount == (old @flow).amounts[pipe] or any step in old @route { step.pipe == pipe }
+  claim every pipe, carried in @flow.amounts {
+    carried == (old @flow).amounts[pipe] or any step in old @route { step.pipe == pipe }
   }
 
   // It's added to the history.
@@ -185,7 +192,7 @@ pub fn Run.push(edit self) {
 
   before = @flow
   path = replace(edit @route, [])
-  amount = @flow.push(path)
+  @flow.push(path, amount)
   @history.push(Frozen.of(Entry { action: :push(Push { path, amount }), before }))
   @outlook = search.outlook(@flow)
 }

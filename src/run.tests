@@ -6,7 +6,7 @@ test "a route is chosen a step at a time, and can't revisit a junction or go pas
   run.extend_route(forward(0))
   run.extend_route(forward(3))
   expect run.is_at_sink() and run.choices().is_empty()
-  run.push()
+  run.push(run.room())
 
   // S→A now has flow to send back, but the route has already been to S.
   run.extend_route(forward(0))
@@ -18,22 +18,32 @@ test "a route is chosen a step at a time, and can't revisit a junction or go pas
 test "the run isn't over when greed is stuck, but is after flow has been taken back" {
   var run = Run.new(trap())
   expect run.find_greediest()
-  run.push()
+  run.push(run.room())
   expect not run.find_greediest() and run.final_cut() is none
 
   run.extend_route(forward(1))
   expect run.choices() == [back(2)]
   run.find_shortest()
-  run.push()
+  run.push(run.room())
   expect run.history.map(push => (push.gain(), push.takes_back())) == [(3, false), (2, true)]
   expect run.final_cut()?.capacity == 5
+}
+
+test "a push can leave room in its path, and is listed and undone like any other" {
+  var run = Run.new(trap())
+  expect run.find_greediest() and run.room() == 3
+  run.push(2)
+  expect run.flow.amounts == [2, 0, 2, 0, 2] and run.history.map(push => push.gain()) == [2]
+  expect run.find_greediest() and run.room() == 1
+  run.undo()
+  expect run == Run.new(trap())
 }
 
 test "undo reopens a finished run, and does nothing at the start" {
   var run = Run.new(trap())
   while run.final_cut() is none {
     run.find_shortest()
-    run.push()
+    run.push(run.room())
   }
 
   run.undo()
@@ -50,7 +60,7 @@ test "a network with no way through is finished from the start" {
 test "a change can end a run or reopen it, and undo brings back the capacities and the flow" {
   var run = Run.new(trap())
   expect run.find_greediest()
-  run.push()
+  run.push(run.room())
   stuck = copy run
   run.find_shortest()
   run.change_capacity(4, 0)
@@ -86,7 +96,7 @@ test "whatever a student does, the run can end, at the least cut" (
       }
     }
 
-    if run.is_at_sink() { run.push() }
+    if run.is_at_sink() { run.push(run.room()) }
   }
 
   // Whatever the search finds, a student could have chosen.
@@ -97,7 +107,7 @@ test "whatever a student does, the run can end, at the least cut" (
       run.extend_route(step)
     }
 
-    run.push()
+    run.push(run.room())
   }
 
   expect run.flow.total == least_cut(run.flow.network)

@@ -1,5 +1,6 @@
 // Networks for the tests of other modules.
 import random
+import ./flow { Flow }
 import ./network { Network, Pipe, Step }
 
 const names: List<Text> = ["S", "T", "A", "B", "C", "D", "E"]
@@ -77,6 +78,9 @@ pub fn trap() -> Network {
 
 pub fn forward(pipe: Size) -> Step { Step { pipe, is_back: false } }
 pub fn back(pipe: Size) -> Step { Step { pipe, is_back: true } }
+
+// Pushes all that the path has room for.
+pub fn fill(edit flow: Flow, path: [Step]) { flow.push(path, flow.bottleneck(path)) }
 
 // The least capacity of any cut, found by trying every way to split the junctions in two.
 pub fn least_cut(network: Network) -> Int {

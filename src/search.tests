@@ -1,4 +1,4 @@
-import ./samples { Sketch, back, forward, least_cut, trap }
+import ./samples { Sketch, back, fill, forward, least_cut, trap }
 
 // Every path that has room, found by trying every way to go on from `route`.
 fn all_paths(flow: Flow, route: [Step] = []) -> List<List<Step>> {
@@ -21,10 +21,10 @@ fn all_paths(flow: Flow, route: [Step] = []) -> List<List<Step>> {
 
 test "the search goes back through a pipe when it has to, and then finds the cut" {
   var flow = Flow.new(trap())
-  _ = flow.push([forward(0), forward(2), forward(4)])
+  fill(edit flow, [forward(0), forward(2), forward(4)])
   expect outlook(flow) == :path([forward(1), back(2), forward(3)])
 
-  _ = flow.push([forward(1), back(2), forward(3)])
+  fill(edit flow, [forward(1), back(2), forward(3)])
   expect outlook(flow)
     == :cut(Cut { is_near: [true, false, false, false], pipes: [0, 1], capacity: 5 })
 }
@@ -39,7 +39,7 @@ test "after any pushes, the path that's found is a shortest one" (sketch: Sketch
     }
 
     expect paths.has(found) and paths.all(path => path.size >= found.size)
-    _ = flow.push(paths[Int(pick) % paths.size])
+    fill(edit flow, paths[Int(pick) % paths.size])
   }
 }
 
@@ -47,7 +47,7 @@ test "greed takes the widest path, and is then stuck short of the answer" {
   var flow = Flow.new(trap())
   expect greedy_path(flow) == [forward(0), forward(2), forward(4)]
 
-  _ = flow.push([forward(0), forward(2), forward(4)])
+  fill(edit flow, [forward(0), forward(2), forward(4)])
   expect greedy_path(flow) is none and flow.total < least_cut(flow.network)
 }
 
@@ -64,13 +64,13 @@ test "after any pushes, the greedy path is a widest forward one" (sketch: Sketch
 
     expect forward_paths.has(found)
     expect forward_paths.all(path => flow.bottleneck(path) <= flow.bottleneck(found))
-    _ = flow.push(paths[Int(pick) % paths.size])
+    fill(edit flow, paths[Int(pick) % paths.size])
   }
 }
 
 test "a search can run between any two junctions, and may pass through the source" {
   var flow = Flow.new(trap())
-  _ = flow.push([forward(0), forward(3)])  // S → A → T
+  fill(edit flow, [forward(0), forward(3)])  // S → A → T
   expect explore(flow, flow.open_steps(), 1, 3) == :path([back(3), forward(2)])
   expect explore(flow, [back(0), forward(1)], 2, 3) == :path([back(0), forward(1)])
   expect explore(flow, [back(0), forward(4)], 2, 3) == :stopped([true, false, true, false])

@@ -19,7 +19,7 @@ pub fn status(board: Board) -> Status {
 
   headline = "Path: {route_text(network, run.route)}"
   if run.is_at_sink() {
-    amount = run.flow.bottleneck(run.route)
+    amount = run.room()
     advice = "Enter pushes {amount}{taking_back(network, run.route, amount)}."
     return Status { mood: :choosing, headline, advice }
   }

@@ -108,7 +108,7 @@ test "a change is told with its two counts only if there was an excess" {
 
   var run = Run.new(trap())
   expect run.find_greediest()
-  run.push()
+  run.push(run.room())
   run.change_capacity(pipe, capacity)
   expect entry_text(run.history[1].value) == text
 }
