@@ -1,72 +1,9 @@
 // Changing a capacity, as the class sees it on a standard terminal.
 import random
-import extra/term_ui as ui
-import ./app { App }
-import ./lesson { Lesson }
+import ./classroom { Teacher, backspace, down, escape, right, up }
 import ./network { Network, Pipe }
 import ./samples { random_network }
 import ./sight
-import ./view
-
-const up = "\x1b[A"
-const down = "\x1b[B"
-const right = "\x1b[C"
-const escape = "\x1b"
-const backspace = "\x7f"
-
-type Teacher { app: App, session: ui.Session, screen: sight.Grid = [] }
-
-fn Teacher.built_in() -> Teacher {
-  Teacher { app: App.new(app.built_in_lessons()), session: ui.Session.new((80, 24)) }
-}
-
-// A slash separates the file's lines.
-fn Teacher.with_file(file: Str, size: (Int, Int) = (80, 24)) -> Teacher {
-  loaded = lesson.parse(file.replace(" / ", "\n"), "Test")
-  Teacher { app: App.new([loaded]), session: ui.Session.new(size) }
-}
-
-fn Teacher.with_network(take network: Network) -> Teacher {
-  loaded = Lesson { title: "Test", note: "", network }
-  Teacher { app: App.new([loaded]), session: ui.Session.new((80, 24)) }
-}
-
-fn Teacher.press(edit self, keys: Str) {
-  @session.send_keys(keys)
-  frame = @session.render((edit provider) => with ui.View = edit provider { view.show(edit @app) })
-  @screen = sight.cells_of(frame)
-}
-
-fn Teacher.lines(self) -> List<Text> { @screen.map(row => Text(sight.text_of(row).trim())) }
-fn Teacher.header(self) -> Text { @lines()[0] }
-
-// The lines between the panes and the line of keys, without blank ones or a scroll bar.
-fn Teacher.below(self) -> List<Text> {
-  lines = @lines()
-  border = lines.find_last_where(line => line.starts_with("╰")) else panic("there are no panes")
-  lines[border + 1..lines.size - 1]
-    .map(line => Text(line.trim_suffix("┃").trim_suffix("│").trim()))
-    .filter(line => not line.is_empty())
-}
-
-fn Teacher.is_changed(self) -> Bool { @header().contains("(changed)") }
-
-fn Teacher.says(self, words: Str) -> Bool { @below().join(" ").contains(words) }
-
-fn Teacher.is_over_at(self, total: Int, cut: Str) -> Bool {
-  @says("The flow is {total} and the cut's capacity is {total},") and @says("full: {cut}.")
-}
-
-fn Teacher.arrows(self) -> List<sight.Arrow> {
-  sight.look_at(sight.pane(@screen, "Flow / capacity").0).lines.flat_map(line => line.arrows)
-}
-
-// The flow pane's pipes, such as "A→B 2/3 -1", in alphabetical order.
-fn Teacher.flows(self) -> List<Text> {
-  @arrows().map(arrow => "{arrow.from}→{arrow.to} {arrow.label}").sorted()
-}
-
-fn Teacher.changed_flows(self) -> List<Text> { @flows().filter(flow => flow.count(" ") > 1) }
 
 test "widening a red pipe reopens the run, and undo closes it again" {
   var teacher = Teacher.built_in()
