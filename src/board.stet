@@ -2,8 +2,8 @@
 import ./flow { Flow }
 import ./layout { Layout }
 import ./lesson { Lesson }
-import ./network { Network, Step, has_same_shape }
-import ./question { Question, Reply }
+import ./network { Amount, Network, Step, has_same_shape }
+import ./question { Digit, Question, Reply }
 import ./reroute { is_adapted }
 import ./run { Run, is_same_but_for_route, shows_greediest }
 import ./search { is_forward_path, is_shortest_path }
@@ -32,6 +32,7 @@ pub type Board {
   // Whether every path that's left takes something back. No path does before the first push.
   pub readonly is_greed_stuck: Bool = false,
   pub readonly is_playing: Bool = false,
+  pub readonly typed_amount: Text = "",  // the digits that are typed for the next push
   pub readonly question: Question? = none,
   // The cell of the picture that the user has scrolled to. It's none while the panes follow the
   // run.
@@ -84,6 +85,16 @@ pub fn Board.step_of_interest(self) -> Step? {
   if @question is some(asked) { return Step { pipe: asked.pipe, is_back: false } }
   cut = @run.final_cut() else return @chosen() else @run.route.last()
   Step { pipe: try cut.pipes.first(), is_back: false }
+}
+
+// What Enter would push: the amount that's typed, or else all that the route has room for. It's
+// none if what's typed is 0, or doesn't fit.
+pub fn Board.amount_to_push(self) -> Amount? {
+  require @run.is_at_sink()
+
+  if @typed_amount.is_empty() { return @run.room() }
+  amount = try @typed_amount.to_int()
+  if 0 < amount <= @run.room() { amount } else { none }
 }
 
 // Each step of the path has lost as much room as the total has gained, and one of them has none
@@ -144,8 +155,21 @@ pub fn Board.apply(edit self, command: Command) {
     @run.route == old @run.route + [step]
   }
 
+  if command is not :previous_choice | :next_choice | :follow | :confirm { @typed_amount.clear() }
   @is_playing = command is :play_or_pause and not @is_playing and @run.final_cut() is none
   @perform(command)
+}
+
+// Adds a digit to the amount. Short of the sink, it does nothing.
+pub fn Board.type_digit(edit self, digit: Digit) {
+  if not @run.is_at_sink() { return }
+  @pause()
+  @typed_amount.add("{digit}")
+}
+
+// Deletes the amount's last digit, or steps back if nothing is typed.
+pub fn Board.erase(edit self) {
+  if @typed_amount.is_empty() { @apply(:step_back) } else { _ = @typed_amount.pop() }
 }
 
 pub fn Board.pause(edit self) {
@@ -206,7 +230,10 @@ fn Board.perform(edit self, command: Command) {
     :previous_choice => return @move_choice(-1)
     :next_choice => return @move_choice(1)
     :step_back => return @step_back()
-    :confirm if @run.is_at_sink() => @run.push(@run.room())
+    :confirm if @run.is_at_sink() => {
+      @run.push(@amount_to_push() else return)
+      @typed_amount.clear()
+    }
     // allow(slow-guard): checking the route once for each key costs nothing that a user would notice.
     :follow | :confirm => @run.extend_route(@chosen() else return)
     :clear_route => @run.clear_route()
@@ -292,6 +319,7 @@ fn Board.enter(edit self, take asked: Question) {
   @show_question(none)
   if capacity == @run.flow.network.pipes[asked.pipe].capacity { return }
   @run.change_capacity(asked.pipe, capacity)
+  @typed_amount.clear()
   @choice = 0
   @is_greed_stuck = leaves_greed_stuck(@run)
 }

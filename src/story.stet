@@ -19,8 +19,10 @@ pub fn status(board: Board) -> Status {
 
   headline = "Path: {route_text(network, run.route)}"
   if run.is_at_sink() {
-    amount = run.room()
-    advice = "Enter pushes {amount}{taking_back(network, run.route, amount)}."
+    amount = board.amount_to_push()
+      else return Status { mood: :stuck, headline, advice: refusal(board) }
+    tag = if board.typed_amount.is_empty() { "" } else { " (typed)" }
+    advice = "Enter pushes {amount}{tag}{taking_back(network, run.route, amount)}."
     return Status { mood: :choosing, headline, advice }
   }
 
@@ -40,6 +42,17 @@ pub fn status(board: Board) -> Status {
   }
 
   Status { mood: :choosing, headline, advice: offer }
+}
+
+// Why the amount that's typed can't be pushed.
+fn refusal(board: Board) -> Text {
+  reason = if board.typed_amount.to_int() == 0 {
+    "a push has to send at least 1"
+  } else {
+    "this path only has room for {board.run.room()}"
+  }
+
+  "Enter can't push {board.typed_amount} (typed): {reason}."
 }
 
 fn what_if(flow: Flow, asked: Question) -> Status {

@@ -6,7 +6,7 @@ import ./board { Board, Command }
 import ./diagram { Pane, Picture }
 import ./help
 import ./panes { Panes }
-import ./question { Reply }
+import ./question { Digit, Reply }
 import ./story { Mood, Status }
 
 const bindings: List<(Key, Command)> = [
@@ -14,7 +14,6 @@ const bindings: List<(Key, Command)> = [
   (:down, :next_choice),
   (:right, :follow),
   (:left, :step_back),
-  (:backspace, :step_back),
   (:escape, :clear_route),
   (:enter, :confirm),
   (:char(' '), :confirm),
@@ -26,7 +25,7 @@ const bindings: List<(Key, Command)> = [
   (:char('o'), :restore),
 ]
 
-// While the question is open, these and the digits take the place of those.
+// While the question is open, these take the place of those.
 const question_bindings: List<(Key, Reply)> = [
   (:up, :previous_pipe),
   (:down, :next_pipe),
@@ -115,6 +114,8 @@ fn take_commands(edit board: Board) {
     if ui.is_pressed(key) { board.apply(command) }
   }
 
+  on_digit(digit => board.type_digit(digit))
+  if ui.is_pressed(:backspace) { board.erase() }
   if ui.is_pressed(:char('e')) { board.ask() }
 }
 
@@ -123,8 +124,12 @@ fn take_replies(edit board: Board) {
     if ui.is_pressed(key) { board.answer(reply) }
   }
 
+  on_digit(digit => board.answer(:digit(digit)))
+}
+
+fn on_digit(handle: fn(Digit)) {
   for digit in 0..=9 {
-    if ui.is_pressed(:char(Char('0' + u8(digit)))) { board.answer(:digit(digit)) }
+    if ui.is_pressed(:char(Char('0' + u8(digit)))) { handle(digit) }
   }
 }
 
