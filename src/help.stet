@@ -12,6 +12,8 @@ const explanation = """
   ↑ ↓          choose the next step
   → ←          take that step, or step back (Esc clears the path)
   Enter Space  take the step, or push once the path reaches the sink
+  0-9          type the amount to push, once the path reaches the sink
+  Backspace    delete a digit, or step back if nothing is typed
   g            find the greediest path: the widest that only goes forward
   f            find a shortest path, which may take flow back
   a            play the run automatically, or pause it

@@ -203,3 +203,15 @@ test "a worked exercise can be followed push for push" {
   expect teacher.below().last() == "5. +4 along S → B ⇢ C → T, taking 4 back from C→B"
   expect teacher.is_over_at(23, "A→C 12 + D→C 7 + D→T 4")
 }
+
+test "the help gives the digits and Backspace, and all of it is in sight" {
+  var teacher = Teacher.built_in()
+  teacher.press("?")
+  lines = teacher.lines()
+  for words in ["0-9          type the amount", "Backspace    delete a digit"] {
+    expect lines.any(line => line.contains(words))
+  }
+
+  expect lines[0].contains("╭ Help (Esc closes)") and lines[1].contains("Bars are junctions")
+  expect lines[22].contains("q            quit") and lines[23].contains("╰──")
+}
