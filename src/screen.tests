@@ -234,10 +234,27 @@ fn Student.expect_true_route(self, screen: Screen) {
   }
 }
 
-// A push sends what the narrowest heavy arrow offered along all of them, as the words promised.
-fn Student.expect_a_push(self, before: Screen, after: Screen, number: Int) {
+fn room_in(route: [Arrow]) -> Int {
+  route.map(arrow => sight.numbers_in(arrow.label)[0]).min() else panic("it has no steps")
+}
+
+// What ought to be pushed after these digits, if anything.
+fn amount_for(route: [Arrow], typed: Str) -> Int? {
+  room = room_in(route)
+  if typed.is_empty() { return room }
+  for amount in 1..=room {
+    if amount.zero_pad(typed.size) == typed { return amount }
+  }
+
+  none
+}
+
+// A push sends what was typed, or else what the narrowest heavy arrow offered, along all of them,
+// as the words promised. Rules 13 and 14.
+fn Student.expect_a_push(self, before: Screen, after: Screen, number: Int, typed: Str) {
   route = before.route(@source())
-  amount = route.map(arrow => sight.numbers_in(arrow.label)[0]).min() else panic("it has no steps")
+  amount = amount_for(route, typed) else panic("it should have been refused")
+  tag = if typed.is_empty() { "" } else { " (typed)" }
   path = in_words(@source(), route)
   losers = route.filter(arrow => is_dashed(arrow)).map(arrow => "{arrow.to}→{arrow.from}")
   taking = match losers.size {
@@ -246,7 +263,7 @@ fn Student.expect_a_push(self, before: Screen, after: Screen, number: Int) {
     else => ", taking {amount} back from each of {losers.join(", ")}"
   }
 
-  expect before.words.starts_with("Path: {path} Enter pushes {amount}{taking}.")
+  expect before.words.starts_with("Path: {path} Enter pushes {amount}{tag}{taking}.")
   expect after.words.contains(" {number}. +{amount} along {path}{taking} ")
 
   // Rule 4.
@@ -305,23 +322,54 @@ fn Student.change_a_pipe(
   after
 }
 
+// Types a number that may or may not fit, and may delete some digits. `typed` is kept as what ought
+// to be typed. Returns the screen after that, whose panes have to be as they were.
+fn Student.type_a_number(
+  edit self,
+  before: Screen,
+  edit rng: random.Rng,
+  edit typed: Text,
+) -> Screen {
+  route = before.route(@source())
+  if route.last()?.to != @sink() {
+    expect @press("{rng.below(10)}") == before
+    return before
+  }
+
+  digits = "{rng.below(room_in(route) + 2)}"
+  typed.add(digits)
+  deleted = if rng.below(3) == 0 { 1 + rng.below(typed.size) } else { 0 }
+  typed.truncate(typed.size - deleted)
+  after = @press(digits + "\x7f".repeat(deleted))
+  expect after.pipes == before.pipes
+  after
+}
+
 // Presses keys at random, and then finishes the run with f and Enter. If there's a `limit`, it also
-// changes capacities to less than that, and presses o.
-fn Student.play(edit self, seed: u32, limit: Int? = none) {
-  var rng = random.new(seed), screen = @press(""), turn = 0
+// changes capacities to less than that, and presses o. With `types_amounts`, it also types digits.
+fn Student.play(edit self, seed: u32, limit: Int? = none, types_amounts: Bool = false) {
+  var rng = random.new(seed), screen = @press(""), turn = 0, typed = ""
 
   // What was shown at the start, and after each push or change.
   var history: List<(Network, List<Text>)> = [(@network, screen.labels())]
   while turn < 25 or screen.net_sent(@source()) < @best {
     turn += 1
+    if turn <= 25 and types_amounts and rng.below(3) > 0 {
+      screen = @type_a_number(screen, edit rng, edit typed)
+    }
+
     if turn <= 25 and limit is some(most) and rng.below(4) == 0 {
       screen = @change_a_pipe(screen, edit rng, most, history.size)
       history.push((@network, screen.labels()))
+      typed = ""
       continue
     }
 
     is_at_sink = screen.route(@source()).last()?.to == @sink()
-    key: Str = if turn > 25 or (limit is not none and rng.below(2) == 0) {
+    is_refused = is_at_sink and amount_for(screen.route(@source()), typed) is none
+    key: Str = if turn > 25 and is_refused {
+      "f"
+    } else if turn > 25 or (limit is not none and rng.below(2) == 0) {
       if is_at_sink { "\r" } else { "f" }
     } else if limit is not none {
       keys_with_changes[rng.below(keys_with_changes.size)]
@@ -337,8 +385,11 @@ fn Student.play(edit self, seed: u32, limit: Int? = none) {
     next = @press(key)
     if next.net_sent(@source()) < @best { @expect_true_route(next) }
     match key {
+      "\r" | " " if is_refused =>
+        expect next == screen and next.words.contains("can't push {typed} ")
       "\r" | " " if is_at_sink => {
-        @expect_a_push(screen, next, history.size)
+        @expect_a_push(screen, next, history.size, typed)
+        typed = ""
         history.push((@network, next.labels()))
       }
       "f" => expect next.net_sent(@source()) == @best or next.route(@source()).last()?.to == @sink()
@@ -346,6 +397,8 @@ fn Student.play(edit self, seed: u32, limit: Int? = none) {
       else => {}
     }
 
+    if key is "\x1b[D" | "\x1b" | "g" | "f" | "u" | "r" | "o" { typed = "" }
+    expect next.words.contains("(typed)") == not typed.is_empty()
     expect next.labels() == history.last()?.1
     screen = next
   }
@@ -372,4 +425,15 @@ test "so does every screen of a run with changes and undos" (seed: u32) {
 test "so does every screen of a built-in lesson that's changed" (seed: u32) {
   var student = Student.new(app.built_in_lessons()[Int(seed) % 4].network, (80, 24))
   student.play(seed, limit: 10)
+}
+
+test "so does every screen of a run with typed amounts" (seed: u32) {
+  network = if seed % 2 == 0 {
+    random_network(seed, most_junctions: 6)
+  } else {
+    app.built_in_lessons()[Int(seed) / 2 % 4].network
+  }
+
+  var student = Student.new(network, (150, 56))
+  student.play(seed, limit: 30, types_amounts: true)
 }

@@ -70,6 +70,12 @@ fn main() {
     ("\x7f".repeat(19) + "0\r", "9223372036854775805 lost"),
   ])
 
+  play("S -> T 9223372036854775807", [
+    ("g9223372036854775808\r", "Enter can't push 9223372036854775808 (typed)"),
+    ("\x7f6\r", "1. +9223372036854775806 along S → T"),
+    ("g1\r", "The flow is 9223372036854775807"),
+  ])
+
   finish = "f\r".repeat(100)
   play(large_network(), [("g\r", "Flow from S to T: 1"), (finish, "The flow is 100 and")])
 
@@ -78,5 +84,7 @@ fn main() {
     ("g\r", "Flow from S to T: 150"),
     ("e0\r", "Flow from S to T: 100"),
     ("u", "Flow from S to T: 150"),
+    ("g1", "Enter pushes 1 (typed)."),
+    ("\r", "Flow from S to T: 151"),
   ])
 }
