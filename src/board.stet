@@ -44,6 +44,9 @@ pub type Board {
   claim @choice == 0 or @choice < @run.choices().size
   claim if @question is some(asked) { asked.pipe < @run.flow.network.pipes.size }
 
+  // An amount is only ever typed for a whole path, and automatic play never meets one.
+  claim @typed_amount.is_empty() or (@run.is_at_sink() and not @is_playing)
+
   // The network is the file's, apart from its capacities, and is always laid out in the same way.
   claim has_same_shape(@run.flow.network, @original.value)
   claim every method { @original == old @original and @layout == old @layout }
@@ -91,23 +94,42 @@ pub fn Board.step_of_interest(self) -> Step? {
 // none if what's typed is 0, or doesn't fit.
 pub fn Board.amount_to_push(self) -> Amount? {
   require @run.is_at_sink()
+  claim if result is some(amount) { fits(@run, amount) }
 
   if @typed_amount.is_empty() { return @run.room() }
   amount = try @typed_amount.to_int()
   if 0 < amount <= @run.room() { amount } else { none }
 }
 
-// Each step of the path has lost as much room as the total has gained, and one of them has none
-// left. No other pipe has changed, and nor has any capacity.
+spec fn fits(run: Run, amount: Int) -> Bool {
+  amount > 0 and every step in run.route { amount <= run.flow.spare(step) }
+}
+
+// Each step of the path has lost as much room as the total has gained. No other pipe has changed,
+// and nor has any capacity.
 spec fn is_pushed_along(before: Flow, path: [Step], after: Flow) -> Bool {
   after.network == before.network
     and (every step in path {
       after.spare(step) == before.spare(step) - (after.total - before.total)
     })
-    and (any step in path { after.spare(step) == 0 })
     and every pipe, amount in after.amounts {
       amount == before.amounts[pipe] or any step in path { step.pipe == pipe }
     }
+}
+
+// With nothing typed, a push fills its narrowest step. Otherwise it sends just what's typed, and
+// nothing happens if that doesn't fit.
+spec fn is_pushed_as_asked(typed: Str, before: Run, after: Run) -> Bool {
+  if typed.is_empty() {
+    after.flow.total > before.flow.total
+      and is_pushed_along(before.flow, before.route, after.flow)
+      and any step in before.route { after.flow.spare(step) == 0 }
+  } else if parsed_int(typed) is some(amount) and fits(before, amount) {
+    after.flow.total == before.flow.total + amount
+      and is_pushed_along(before.flow, before.route, after.flow)
+  } else {
+    after == before
+  }
 }
 
 spec fn is_start_of(network: Network, run: Run) -> Bool {
@@ -117,10 +139,15 @@ spec fn is_start_of(network: Network, run: Run) -> Bool {
 }
 
 // What each command has to do to the run. In particular, f and then Enter always raise the flow.
-spec fn has_effect(command: Command, original: Network, before: Run, after: Run) -> Bool {
+spec fn has_effect(
+  command: Command,
+  original: Network,
+  typed: Str,
+  before: Run,
+  after: Run,
+) -> Bool {
   match command {
-    :confirm if before.is_at_sink() => after.flow.total > before.flow.total
-      and is_pushed_along(before.flow, before.route, after.flow)
+    :confirm if before.is_at_sink() => is_pushed_as_asked(typed, before, after)
     :previous_choice | :next_choice | :play_or_pause => after == before
     :step_back => is_same_but_for_route(after, before)
       and after.route == before.route[..max(before.route.size - 1, 0)]
@@ -147,8 +174,16 @@ spec fn moves_choice(command: Command, before: Int, after: Int, count: Int) -> B
 
 // Does what the user asked. Any command takes over from a run that's playing by itself.
 pub fn Board.apply(edit self, command: Command) {
-  claim has_effect(command, @original.value, old @run, @run)
+  claim has_effect(command, @original.value, old @typed_amount, old @run, @run)
   claim moves_choice(command, old @choice, @choice, @run.choices().size)
+
+  // An amount is never left over for another path or another flow.
+  claim @typed_amount.is_empty() or @run == old @run
+  claim match command {
+    :previous_choice | :next_choice | :follow => @typed_amount == old @typed_amount
+    :confirm => @typed_amount == old @typed_amount or @run.flow.total > old @run.flow.total
+    else => @typed_amount.is_empty()
+  }
 
   // The step that's taken is the one that was chosen.
   claim if command is :follow | :confirm and (old self).chosen() is some(step) {
@@ -162,6 +197,13 @@ pub fn Board.apply(edit self, command: Command) {
 
 // Adds a digit to the amount. Short of the sink, it does nothing.
 pub fn Board.type_digit(edit self, digit: Digit) {
+  claim @run == old @run
+  claim if @run.is_at_sink() {
+    @typed_amount == old @typed_amount + "{digit}" and not @is_playing
+  } else {
+    self == old self
+  }
+
   if not @run.is_at_sink() { return }
   @pause()
   @typed_amount.add("{digit}")
@@ -169,6 +211,12 @@ pub fn Board.type_digit(edit self, digit: Digit) {
 
 // Deletes the amount's last digit, or steps back if nothing is typed.
 pub fn Board.erase(edit self) {
+  claim if (old @typed_amount).is_empty() {
+    has_effect(:step_back, @original.value, "", old @run, @run) and @typed_amount.is_empty()
+  } else {
+    @run == old @run and @typed_amount.size < (old @typed_amount).size
+  }
+
   if @typed_amount.is_empty() { @apply(:step_back) } else { _ = @typed_amount.pop() }
 }
 
@@ -183,6 +231,8 @@ pub fn Board.pause(edit self) {
 // It doesn't go back to greed once a push has taken something back. Shortest paths alone finish in
 // a number of pushes that doesn't depend on the capacities, and a mix of the two may not.
 pub fn Board.play_on(edit self) {
+  proved require @is_playing
+
   // It never stalls.
   claim if (old @run).is_at_sink() {
     @run.flow.total > old @run.flow.total and @run.flow.network == old @run.flow.network
@@ -211,7 +261,9 @@ pub fn Board.play_on(edit self) {
 }
 
 fn Board.perform(edit self, command: Command) {
-  claim has_effect(command, @original.value, old @run, @run)
+  proved require @typed_amount.is_empty()
+    or command is :previous_choice | :next_choice | :follow | :confirm
+  claim has_effect(command, @original.value, old @typed_amount, old @run, @run)
   claim moves_choice(command, old @choice, @choice, @run.choices().size)
   claim if command is :greediest and not old @is_greed_stuck {
     @run.is_at_sink() or @run.final_cut() is not none
@@ -223,6 +275,13 @@ fn Board.perform(edit self, command: Command) {
 
   claim if command is :shortest and @run.outlook is :path(path) { @run.route == path }
   claim if command is :greediest | :shortest { @run.history == old @run.history }
+  claim if command is :confirm and @run.flow.total > old @run.flow.total {
+    @typed_amount.is_empty()
+  } else {
+    @typed_amount == old @typed_amount
+  }
+
+  claim @typed_amount.is_empty() or @run == old @run
 
   @scrolled_to = none
   match command {
@@ -259,6 +318,8 @@ fn Board.move_choice(edit self, by: Int) {
 
 // The step that's removed becomes the chosen one, so that going forward again retraces it.
 fn Board.step_back(edit self) {
+  proved require @typed_amount.is_empty()
+
   last = @run.route.last() else return
   @run.shorten_route()
   @choice = 0  // The old one may be past the end of the new choices.
@@ -267,7 +328,7 @@ fn Board.step_back(edit self) {
 
 // Opens the question at the cut's first pipe, or else at the network's first, if it has any.
 pub fn Board.ask(edit self) {
-  claim @run == old @run and @choice == old @choice
+  claim @run == old @run and @choice == old @choice and @typed_amount == old @typed_amount
 
   if @run.flow.network.pipes.is_empty() { return }
   @pause()
@@ -283,9 +344,10 @@ pub fn Board.answer(edit self, reply: Reply) {
       and capacity != (old @run).flow.network.pipes[asked.pipe].capacity {
     is_adapted(old @run.flow, asked.pipe, capacity, @run.flow)
       and @run.route.is_empty()
+      and @typed_amount.is_empty()
       and @run.history.last()?.before == old @run.flow
   } else {
-    @run == old @run and @choice == old @choice
+    @run == old @run and @choice == old @choice and @typed_amount == old @typed_amount
   }
 
   Question { pipe, typed, .. } = copy @question else return
