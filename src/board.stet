@@ -94,15 +94,11 @@ pub fn Board.step_of_interest(self) -> Step? {
 // none if what's typed is 0, or doesn't fit.
 pub fn Board.amount_to_push(self) -> Amount? {
   require @run.is_at_sink()
-  claim if result is some(amount) { fits(@run, amount) }
+  claim if result is some(amount) { @run.can_push(amount) }
 
   if @typed_amount.is_empty() { return @run.room() }
   amount = try @typed_amount.to_int()
   if 0 < amount <= @run.room() { amount } else { none }
-}
-
-spec fn fits(run: Run, amount: Int) -> Bool {
-  amount > 0 and every step in run.route { amount <= run.flow.spare(step) }
 }
 
 // Each step of the path has lost as much room as the total has gained. No other pipe has changed,
@@ -124,7 +120,7 @@ spec fn is_pushed_as_asked(typed: Str, before: Run, after: Run) -> Bool {
     after.flow.total > before.flow.total
       and is_pushed_along(before.flow, before.route, after.flow)
       and any step in before.route { after.flow.spare(step) == 0 }
-  } else if parsed_int(typed) is some(amount) and fits(before, amount) {
+  } else if parsed_int(typed) is some(amount) and before.can_push(amount) {
     after.flow.total == before.flow.total + amount
       and is_pushed_along(before.flow, before.route, after.flow)
   } else {

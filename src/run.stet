@@ -167,9 +167,14 @@ pub fn Run.room(self) -> Amount {
   @flow.bottleneck(@route)
 }
 
+pub spec fn Run.can_push(self, amount: Int) -> Bool {
+  amount > 0 and every step in @route { amount <= @flow.spare(step) }
+}
+
 // Pushes an amount along the route.
 pub fn Run.push(edit self, amount: Amount) {
-  require @is_at_sink(), 0 < amount <= @room()
+  require @is_at_sink()
+  proved require @can_push(amount)
   claim @flow.total > old @flow.total and @flow.network == old @flow.network
   claim @flow.total == old @flow.total + amount
 
