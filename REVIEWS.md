@@ -23,3 +23,25 @@ NOTES.md names the first five. Each was seen, and the worst come first.
 7. **Should these keys work?** A pasted amount is ignored, so Enter would push all that fits. So are a Backspace that the terminal sends as Ctrl-H, and the keypad's Enter as tmux sends it.
 8. **May a note begin with an arrow?** `note -> marks a pipe` is refused with `a pipe is written like A -> B 5`. README.md doesn't mention that limit.
 9. **How small a screen has to show the words?** NOTES.md says that they still work when the panes have no room. At 20 by 5, 40 by 4 and 80 by 3, the line that asks for a taller terminal leaves them no row.
+
+## 2027-01-06, at 72aa80e
+No bug was found. This review looked where the one above didn't.
+
+### What was tried
+All of it was on the built program, in tmux. Colors were read from their escape codes.
+- 24 random networks of 9 to 22 junctions, each run to its end, in 233 rounds of keys. After each round, no pipe was over its capacity, every junction balanced, and the spare pane's numbers matched the flow pane's. No pipe was red until the end, when the red ones cut off the sink and added up to the total.
+- Resizing during those runs, from 40 by 16 to 700 by 190. The selected step was highlighted and in sight on all 868 screens that were checked. A run also survived keys pressed at 1 by 1, 2 by 50 and 300 by 2.
+- Wide names cut by a pane's edge, on 160 screens. A long title and a long note, with escape codes in them.
+- Several keys in one burst, commands behind the help, and pushing with the list scrolled up.
+- Ctrl-Z and `fg`, Ctrl-C during a slow beat, and SIGTERM, SIGHUP and SIGINT during automatic play. No terminal, piped input or output, `NO_COLOR`, `LC_ALL=C` and three other values of `TERM`.
+- Broad networks: a matching of 200 by 200 and a grid of 100 by 100, each with about 40,000 pipes, and a cut of 5,000 pipes. Each opened, and answered each key that was tried, within a second.
+
+### For the owner to decide
+These go on from the nine above, which are still open. Each was seen, and the worst come first.
+
+10. **Should q ask first?** It quits at once, even in e's question, and every network's run is lost. It's next to 1 and 2, which now type amounts, and to a.
+11. **Should a note that ends with a pipe be refused?** If two lines are joined by mistake, as in `note Try this. S -> A 3`, that pipe is part of the note. With `A -> T 3` as the only other pipe, the file opens as finished at 0. The note is shown.
+12. **Should a loop go on flowing once nothing feeds it?** Give S→A, A→B, B→T, S→B, B→A and A→T a capacity of 1 each. Push along S → A → B → T and S → B → A → T, and narrow S→A and S→B to 0. The total is 0, but A→B and B→A still show 1/1. Every rule holds, though a class may be puzzled.
+13. **Should a matching be drawn in two columns?** With five people who can each do all of five jobs, the jobs are spread over several columns, and pipes cross bars. Lesson 3 does get two columns.
+14. **Should letters work with Caps Lock on?** G, F, U, E and Q do nothing, and nothing says why.
+15. **Should piped input get a clearer refusal?** On a terminal, `echo g | tmp/main` says `can't use the terminal: the path or the operation is invalid`.
