@@ -146,6 +146,34 @@ test "an amount that's 0 or doesn't fit is refused, and can be mended" {
   expect teacher.below().last() == "1. +3 along S → A → B → T"
 }
 
+test "2.5 is refused, and can be mended" {
+  var teacher = Teacher.with_file("source S / sink T / S -> T 30")
+  teacher.press("")
+  opening = copy teacher.screen
+  teacher.press(".")
+  expect teacher.screen == opening
+
+  for keys in ["g2.5", "\r", " "] {
+    teacher.press(keys)
+    expect teacher.has_total(0)
+    expect teacher.below()
+      == ["Path: S → T", "Enter can't push 2.5 (typed): type a whole number, in digits alone."]
+  }
+
+  teacher.press(backspace + backspace)
+  expect teacher.says("Enter pushes 2 (typed).")
+  teacher.press("\r")
+  expect teacher.flows() == ["S→T 2/30 +2"]
+}
+
+test "an amount with a mark is refused for that, before any other reason" {
+  typed = each("-1", "+5", "1,000", "1/2", "0.0", "-", "-0", "+31", "99999999999999999999.")
+  var teacher = Teacher.with_file("source S / sink T / S -> T 30")
+  teacher.press("g" + typed + each("", "\r"))
+  expect teacher.says("Enter can't push {typed} (typed): type a whole number, in digits alone.")
+  expect teacher.has_total(0)
+}
+
 test "no more can be taken back than a pipe carries" {
   var teacher = Teacher.built_in()
   teacher.press("g1\r")

@@ -162,6 +162,28 @@ test "a capacity that's too large is refused, and can be mended" {
   expect teacher.below().last() == "1. Widened S→A from 3 to 9223372036854775797"
 }
 
+test "a capacity of 1.5 is refused at Enter, and can be mended" {
+  var teacher = Teacher.with_file("source S / sink T / S -> T 30")
+  teacher.press("e1.5")
+  expect teacher.below() == ["What if? Pipe 1 of 1, S→T, carries 0 of 30. New capacity: 1.5"]
+  teacher.press("\r")
+  expect teacher.below()[0].ends_with("New capacity: 1.5")
+  expect teacher.below()[1..] == ["Type a whole number, in digits alone."]
+  teacher.press(backspace)
+  expect teacher.below() == ["What if? Pipe 1 of 1, S→T, carries 0 of 30. New capacity: 1."]
+  teacher.press(backspace + "\r")
+  expect teacher.below().last() == "1. Narrowed S→T from 30 to 1"
+}
+
+test "a capacity with a mark is refused for that, even if it's the same or too large" {
+  typed = each("-5", "+5", "-", "-0", "+30", "99999999999999999999.")
+  var teacher = Teacher.with_file("source S / sink T / S -> T 30")
+  teacher.press("e{typed}\r")
+  expect teacher.says("New capacity: {typed} Type a whole number, in digits alone.")
+  teacher.press(escape)
+  expect teacher.flows() == ["S→T 0/30"]
+}
+
 test "e pauses automatic play, and the help and quitting work meanwhile" {
   var teacher = Teacher.built_in()
   teacher.press("ae4")
