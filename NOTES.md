@@ -1,7 +1,7 @@
 # Notes
 
 ## Open questions about the spec
-- What should Enter do with a typed amount that's 0, or more than the path has room for? The ticket doesn't say. Pushing it would break rule 4 or rule 1, and pushing another amount would break rule 13, so it's refused.
+None.
 
 ## What must always hold
 1. No pipe carries more than the capacity shown, or less than nothing.
@@ -18,11 +18,13 @@
 12. Nothing flows into the source or out of the sink.
 13. A typed push changes each pipe on its path by the amount typed, and changes no other pipe.
 14. With no amount typed, a push sends all that its path has room for, and Backspace steps back. An amount that was forgotten or deleted affects no later key.
+15. A number with one of the marks `.`, `,`, `-`, `+` and `/` never becomes a push or a capacity.
 
 ## Other rules that a user would notice
 - A path never visits a junction twice, and stops at the sink.
 - Once the path reaches the sink, digits type an amount, which pauses automatic play and leaves the panes where they were scrolled to. Short of the sink, digits do nothing at all.
-- If the amount is 0, or more than the path has room for, the words say so as soon as it's typed. Enter and Space then push nothing, and keep the path and the digits.
+- The five marks are typed, shown, deleted and forgotten just as digits are. A number that has one is refused for that, before any other reason.
+- If the amount has a mark, is 0, or is more than the path has room for, the words say so as soon as it's typed. Enter and Space then push nothing, and keep the path and what's typed.
 - Zeros in front of an amount don't alter it, but each is a digit for Backspace to delete.
 - An amount is forgotten by its push, by a change of capacity, and by ←, Esc, g, f, a, u, r and o, even if that key has nothing else to do. ↑, ↓, → and scrolling keep it.
 - An amount waits while the help, e's question or another network is shown, and keys pressed there don't touch it. A question that closes with no change keeps it.
@@ -49,7 +51,7 @@
 - While the question is open, it takes the place of the path or the verdict, the line of keys gives its keys, and no next step is highlighted. Only its own keys, scrolling, help and quitting work.
 - Going to another pipe wraps around, clears what's typed, and brings that pipe into sight. Both panes draw it in reverse video, with its numbers in brackets, as in `[4/4]`.
 - Enter with nothing typed, or with the same capacity, closes the question as Esc does. Zeros in front of a number are ignored.
-- If the capacities would add up to more than a file's may, Enter says `That capacity is too large.`, and keeps what's typed. The message stays until that's edited, or the pipe is left.
+- If the capacities would add up to more than a file's may, Enter says `That capacity is too large.`, and keeps what's typed. For a mark, it says `Type a whole number, in digits alone.` in the same way. The message stays until that's edited, or the pipe is left.
 - A change clears the path. It alters no flow if the pipe's flow still fits, and otherwise leaves the pipe exactly full.
 - An excess is rerouted to the pipe's far end, shortest path first. Such a path may pass through the source or the sink. Flow that only went round a loop is taken back, and counts as rerouted.
 - What can't be rerouted is lost, from the pipes that brought it from the source and carried it on to the sink. The same keys always give the same result.

@@ -3,7 +3,8 @@ import ./flow { Flow }
 import ./layout { Layout }
 import ./lesson { Lesson }
 import ./network { Amount, Network, Step, has_same_shape }
-import ./question { Digit, Question, Reply }
+import ./numeral { Numeral, has_mark }
+import ./question { Question, Reply }
 import ./reroute { is_adapted }
 import ./run { Run, is_same_but_for_route, shows_greediest }
 import ./search { is_forward_path, is_shortest_path }
@@ -32,7 +33,7 @@ pub type Board {
   // Whether every path that's left takes something back. No path does before the first push.
   pub readonly is_greed_stuck: Bool = false,
   pub readonly is_playing: Bool = false,
-  pub readonly typed_amount: Text = "",  // the digits that are typed for the next push
+  pub readonly typed_amount: Text = "",  // what's typed for the next push
   pub readonly question: Question? = none,
   // The cell of the picture that the user has scrolled to. It's none while the panes follow the
   // run.
@@ -91,13 +92,13 @@ pub fn Board.step_of_interest(self) -> Step? {
 }
 
 // What Enter would push: the amount that's typed, or else all that the route has room for. It's
-// none if what's typed is 0, or doesn't fit.
+// none if what's typed has a mark, is 0, or doesn't fit.
 pub fn Board.amount_to_push(self) -> Amount? {
   require @run.is_at_sink()
   claim if result is some(amount) { @run.can_push(amount) }
 
   if @typed_amount.is_empty() { return @run.room() }
-  amount = try @typed_amount.to_int()
+  amount = try numeral.value_of(@typed_amount)
   if 0 < amount <= @run.room() { amount } else { none }
 }
 
@@ -114,13 +115,13 @@ spec fn is_pushed_along(before: Flow, path: [Step], after: Flow) -> Bool {
 }
 
 // With nothing typed, a push fills its narrowest step. Otherwise it sends just what's typed, and
-// nothing happens if that doesn't fit.
+// nothing happens if that has a mark or doesn't fit.
 spec fn is_pushed_as_asked(typed: Str, before: Run, after: Run) -> Bool {
   if typed.is_empty() {
     after.flow.total > before.flow.total
       and is_pushed_along(before.flow, before.route, after.flow)
       and any step in before.route { after.flow.spare(step) == 0 }
-  } else if parsed_int(typed) is some(amount) and before.can_push(amount) {
+  } else if not has_mark(typed) and parsed_int(typed) is some(amount) and before.can_push(amount) {
     after.flow.total == before.flow.total + amount
       and is_pushed_along(before.flow, before.route, after.flow)
   } else {
@@ -191,21 +192,21 @@ pub fn Board.apply(edit self, command: Command) {
   @perform(command)
 }
 
-// Adds a digit to the amount. Short of the sink, it does nothing.
-pub fn Board.type_digit(edit self, digit: Digit) {
+// Adds to the end of the amount. Short of the sink, it does nothing.
+pub fn Board.type_amount(edit self, more: Numeral) {
   claim @run == old @run
   claim if @run.is_at_sink() {
-    @typed_amount == old @typed_amount + "{digit}" and not @is_playing
+    @typed_amount == old @typed_amount + more and not @is_playing
   } else {
     self == old self
   }
 
   if not @run.is_at_sink() { return }
   @pause()
-  @typed_amount.add("{digit}")
+  @typed_amount.add(more)
 }
 
-// Deletes the amount's last digit, or steps back if nothing is typed.
+// Deletes the amount's last digit or mark, or steps back if nothing is typed.
 pub fn Board.erase(edit self) {
   claim if (old @typed_amount).is_empty() {
     has_effect(:step_back, @original.value, "", old @run, @run) and @typed_amount.is_empty()
@@ -333,6 +334,9 @@ pub fn Board.ask(edit self) {
 
 // Takes one key's worth of an answer to the question, if that's open.
 pub fn Board.answer(edit self, reply: Reply) {
+  // A number with a mark never becomes a capacity.
+  claim if old @question is some(asked) and has_mark(asked.typed) { @run == old @run }
+
   // Only Enter changes the run, and only with a new capacity that isn't too large.
   claim if reply is :confirm
       and old @question is some(asked)
@@ -351,7 +355,7 @@ pub fn Board.answer(edit self, reply: Reply) {
   match reply {
     :previous_pipe => @show_question(Question { pipe: (pipe - 1).floor_mod(count) })
     :next_pipe => @show_question(Question { pipe: (pipe + 1) % count })
-    :digit(digit) => @question = Question { pipe, typed: "{typed}{digit}" }
+    :text(more) => @question = Question { pipe, typed: typed + more }
     :erase => @question = Question { pipe, typed: typed.first_bytes(max(typed.size - 1, 0)) }
     :cancel => @show_question(none)
     :confirm => @enter(Question { pipe, typed })

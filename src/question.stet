@@ -1,17 +1,17 @@
 // The question that asks what if a pipe had another capacity, as far as it has been answered.
 import ./network { Amount, Network }
+import ./numeral { Numeral }
 
-pub type Reply = previous_pipe | next_pipe | digit(Digit) | erase | confirm | cancel
-pub type Digit = Int where 0 <= it <= 9
+pub type Reply = previous_pipe | next_pipe | text(Numeral) | erase | confirm | cancel
 
-// `is_refused` says that what's typed was entered, and was too large.
+// `is_refused` says that what's typed was entered, and had a mark or was too large.
 pub data Question { pipe: Size, typed: Text = "", is_refused: Bool = false }
 
-// The capacity that's asked for, which is the pipe's own if nothing is typed. It's none if the
-// capacities would add up to more than a file's may.
+// The capacity that's asked for, which is the pipe's own if nothing is typed. It's none if that has
+// a mark, or if the capacities would add up to more than a file's may.
 pub fn Question.capacity(self, network: Network) -> Amount? {
   if @typed.is_empty() { return network.pipes[@pipe].capacity }
-  capacity: Amount = try @typed.to_int()
+  capacity = try numeral.value_of(@typed)
   if can_add_up(network, @pipe, capacity) { capacity } else { none }
 }
 

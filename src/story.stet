@@ -3,6 +3,7 @@ import ./board { Board }
 import ./cut { Cut }
 import ./flow { Flow }
 import ./network { Network, Step }
+import ./numeral { has_mark }
 import ./question { Question }
 import ./run { Change, Entry, Push }
 
@@ -46,7 +47,9 @@ pub fn status(board: Board) -> Status {
 
 // Why the amount that's typed can't be pushed.
 fn refusal(board: Board) -> Text {
-  reason = if board.typed_amount.to_int() == 0 {
+  reason = if has_mark(board.typed_amount) {
+    "type a whole number, in digits alone"
+  } else if numeral.value_of(board.typed_amount) == 0 {
     "a push has to send at least 1"
   } else {
     "this path only has room for {board.run.room()}"
@@ -60,10 +63,16 @@ fn what_if(flow: Flow, asked: Question) -> Status {
   network = flow.network
   place = "Pipe {pipe + 1} of {network.pipes.size}, {network.pipe_name(pipe)}"
   load = "{flow.amounts[pipe]} of {network.pipes[pipe].capacity}"
+  reason = if has_mark(typed) {
+    "Type a whole number, in digits alone."
+  } else {
+    "That capacity is too large."
+  }
+
   Status {
     mood: :asking,
     headline: "What if? {place}, carries {load}. New capacity: {typed}".trim_end(),
-    advice: if is_refused { "That capacity is too large." } else { "" },
+    advice: if is_refused { reason } else { "" },
   }
 }
 

@@ -45,11 +45,11 @@ test "Backspace deletes one digit, and steps back once there are none" {
   expect teacher.below()[0] == "Path: S"
 }
 
-test "short of the sink a digit does nothing, even in automatic play or after the run" {
+test "short of the sink a digit or a mark does nothing, even in automatic play or after the run" {
   var teacher = Teacher.built_in()
   teacher.press(each("", right, "a", "g\rf\r"))
   (screen, board) = (copy teacher.screen, copy teacher.app.board())
-  teacher.press("2")
+  teacher.press("2.,-+/")
   expect teacher.screen == screen and teacher.app.board() == board
 }
 
@@ -68,7 +68,7 @@ test "g, u, Left and a forget the amount" {
 test "whatever forgets the amount leaves things as if it had never been typed" {
   (start, keys) = (each("g", "g\rf"), each(left, escape, "g", "f", "a", "u", "r", "o", "e9\r"))
   var typist = Teacher.built_in(), other = Teacher.built_in()
-  typist.press(start + each("1", "9") + keys)
+  typist.press(start + each("1", "9", "1.5") + keys)
   other.press(start + keys)
   expect typist.screen == other.screen and typist.app.board() == other.app.board()
 }
@@ -77,7 +77,7 @@ test "keys that have nothing to do at the sink keep the amount" {
   var teacher = Teacher.built_in()
   teacher.press("g2")
   typed = copy teacher.screen
-  for key in [up, down, right, "h", "j", "k", "l", "\x1b[5~", "\x1b[6~", "-", ".", "x"] {
+  for key in [up, down, right, "h", "j", "k", "l", "\x1b[5~", "\x1b[6~", "*", "=", "x"] {
     teacher.press(key)
     expect teacher.screen == typed
   }
@@ -100,7 +100,7 @@ test "keys that are pressed there don't touch it" {
   teacher.press("g2")
   typed = copy teacher.screen
   for keys in [
-    "?1" + escape,
+    "?1." + escape,
     "?g" + backspace + left + " \r",
     "e" + backspace + left + "gfauro \r",
     "e3\r",

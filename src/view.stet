@@ -5,8 +5,9 @@ import ./app { App }
 import ./board { Board, Command }
 import ./diagram { Pane, Picture }
 import ./help
+import ./numeral { Numeral }
 import ./panes { Panes }
-import ./question { Digit, Reply }
+import ./question { Reply }
 import ./story { Mood, Status }
 
 const bindings: List<(Key, Command)> = [
@@ -114,7 +115,7 @@ fn take_commands(edit board: Board) {
     if ui.is_pressed(key) { board.apply(command) }
   }
 
-  on_digit(digit => board.type_digit(digit))
+  on_typing(more => board.type_amount(more))
   if ui.is_pressed(:backspace) { board.erase() }
   if ui.is_pressed(:char('e')) { board.ask() }
 }
@@ -124,12 +125,12 @@ fn take_replies(edit board: Board) {
     if ui.is_pressed(key) { board.answer(reply) }
   }
 
-  on_digit(digit => board.answer(:digit(digit)))
+  on_typing(more => board.answer(:text(more)))
 }
 
-fn on_digit(handle: fn(Digit)) {
-  for digit in 0..=9 {
-    if ui.is_pressed(:char(Char('0' + u8(digit)))) { handle(digit) }
+fn on_typing(handle: fn(Numeral)) {
+  for symbol in numeral.symbols.chars {
+    if ui.is_pressed(:char(symbol)) { handle("{symbol}") }
   }
 }
 

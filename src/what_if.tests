@@ -140,7 +140,7 @@ test "other keys do nothing while the question is open, and it can be closed wit
   expect teacher.lines()[23] == "↑↓ pipe 0-9 capacity Enter change Esc cancel ? help q quit"
   teacher.press(escape)
   teacher.press("e7" + down)
-  for key in ["g", "u", "r", "o", "n", "p", "f", "a", "e", " ", "-", right, "\x1b[D", backspace] {
+  for key in ["g", "u", "r", "o", "n", "p", "f", "a", "e", " ", "*", right, "\x1b[D", backspace] {
     teacher.press(key)
     expect teacher.screen == asking
   }

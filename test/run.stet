@@ -76,6 +76,11 @@ fn main() {
     ("g1\r", "The flow is 9223372036854775807"),
   ])
 
+  play("S -> T 30", [
+    ("g2.5\r", "Enter can't push 2.5 (typed): type a whole number, in digits alone."),
+    ("e-5\r", "Type a whole number, in digits alone."),
+  ])
+
   finish = "f\r".repeat(100)
   play(large_network(), [("g\r", "Flow from S to T: 1"), (finish, "The flow is 100 and")])
 

@@ -1,0 +1,20 @@
+// A number as it's typed, whether it's an amount or a capacity.
+import ./network { Amount }
+
+// The marks can be typed only so that they're seen and refused. Skipping one would turn 2.5
+// into 25.
+pub const symbols = "0123456789.,-+/"
+
+// All or part of a typed number.
+pub type Numeral = Text where not it.is_empty() and it.bytes.all(symbol => symbols.has(symbol))
+
+pub fn has_mark(typed: Str) -> Bool {
+  claim result == any symbol in typed.bytes { not ('0' <= symbol <= '9') }
+
+  not typed.bytes.all(symbol => symbol.is_digit())
+}
+
+// This is none if it has a mark, or is too large for an Int.
+pub fn value_of(typed: Str) -> Amount? {
+  if has_mark(typed) { none } else { try typed.to_int() }
+}
