@@ -192,6 +192,23 @@ pub fn Board.apply(edit self, command: Command) {
   @perform(command)
 }
 
+// Whether two boards have the same capacities, flow and list.
+spec fn has_same_work(one: Board, other: Board) -> Bool {
+  one.run.flow == other.run.flow and one.run.history == other.run.history
+}
+
+// Whatever any other command does to the class's work, one undo takes it back.
+pub fn undo_takes_back(before: Board, command: Command) -> ProofOnly<Bool> {
+  require command is not :undo
+  claim result
+
+  var after = copy before
+  after.apply(command)
+  var undone = copy after
+  undone.apply(:undo)
+  proof_only(has_same_work(after, before) or has_same_work(undone, before))
+}
+
 // Adds to the end of the amount. Short of the sink, it does nothing.
 pub fn Board.type_amount(edit self, more: Numeral) {
   claim @run == old @run

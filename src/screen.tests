@@ -345,22 +345,26 @@ fn Student.type_a_number(
   after
 }
 
+// What an undo has to bring back. `listed` counts the lines of the list.
+data Stage { network: Network, labels: List<Text>, listed: Int }
+
 // Presses keys at random, and then finishes the run with f and Enter. If there's a `limit`, it also
 // changes capacities to less than that, and presses o. With `types_amounts`, it also types digits.
 fn Student.play(edit self, seed: u32, limit: Int? = none, types_amounts: Bool = false) {
   var rng = random.new(seed), screen = @press(""), turn = 0, typed = ""
 
-  // What was shown at the start, and after each push or change.
-  var history: List<(Network, List<Text>)> = [(@network, screen.labels())]
+  // What was shown at the start, and after each key that altered it.
+  var stages: List<Stage> = [Stage { network: @network, labels: screen.labels(), listed: 0 }]
   while turn < 25 or screen.net_sent(@source()) < @best {
     turn += 1
+    number = stages[stages.size - 1].listed + 1
     if turn <= 25 and types_amounts and rng.below(3) > 0 {
       screen = @type_a_number(screen, edit rng, edit typed)
     }
 
     if turn <= 25 and limit is some(most) and rng.below(4) == 0 {
-      screen = @change_a_pipe(screen, edit rng, most, history.size)
-      history.push((@network, screen.labels()))
+      screen = @change_a_pipe(screen, edit rng, most, number)
+      stages.push(Stage { network: @network, labels: screen.labels(), listed: number })
       typed = ""
       continue
     }
@@ -377,9 +381,9 @@ fn Student.play(edit self, seed: u32, limit: Int? = none, types_amounts: Bool = 
       keys[rng.below(keys.size)]
     }
 
-    if key == "u" and history.size > 1 { _ = history.pop() }
+    if key == "u" and stages.size > 1 { _ = stages.pop() }
     if key is "u" | "o" {
-      @expect_network(if key == "o" { @file } else { history[history.size - 1].0 })
+      @expect_network(if key == "o" { @file } else { stages[stages.size - 1].network })
     }
 
     next = @press(key)
@@ -388,18 +392,22 @@ fn Student.play(edit self, seed: u32, limit: Int? = none, types_amounts: Bool = 
       "\r" | " " if is_refused =>
         expect next == screen and next.words.contains("can't push {typed} ")
       "\r" | " " if is_at_sink => {
-        @expect_a_push(screen, next, history.size, typed)
+        @expect_a_push(screen, next, number, typed)
         typed = ""
-        history.push((@network, next.labels()))
+        stages.push(Stage { network: @network, labels: next.labels(), listed: number })
       }
       "f" => expect next.net_sent(@source()) == @best or next.route(@source()).last()?.to == @sink()
-      "r" | "o" => history = [(@network, next.pipes.map(pipe => "0/{pipe.capacity}"))]
+      "r" | "o" => {
+        labels = next.pipes.map(pipe => "0/{pipe.capacity}")
+        emptied = Stage { network: @network, labels, listed: 0 }
+        if stages.last() != emptied { stages.push(emptied) }
+      }
       else => {}
     }
 
     if key is "\x1b[D" | "\x1b" | "g" | "f" | "u" | "r" | "o" { typed = "" }
     expect next.words.contains("(typed)") == not typed.is_empty()
-    expect next.labels() == history.last()?.1
+    expect next.labels() == stages.last()?.labels
     screen = next
   }
 }
