@@ -19,6 +19,7 @@ None.
 13. A typed push changes each pipe on its path by the amount typed, and changes no other pipe.
 14. With no amount typed, a push sends all that its path has room for, and Backspace steps back. An amount that was forgotten or deleted affects no later key.
 15. A number with one of the marks `.`, `,`, `-`, `+` and `/` never becomes a push or a capacity.
+16. After any undo, the capacities, the flow and the list are just what they were before the thing that's undone.
 
 ## Other rules that a user would notice
 - A path never visits a junction twice, and stops at the sink.
@@ -30,7 +31,7 @@ None.
 - An amount waits while the help, e's question or another network is shown, and keys pressed there don't touch it. A question that closes with no change keeps it.
 - If several cuts limit the total equally, the one shown is the one nearest the source.
 - The cut's pipes are clear without color. Its two sides needn't be, and a junction whose bar is too short for a █ or a ▒ shows its side only by color.
-- A network's size has no limit. Each push or change keeps a copy of the network for undo, so 2,000 pushes through 2,000 pipes take 130 MB. A change reroutes all of its excess at one key, so thousands of detours through 10,000 pipes hold the screen still for about half a minute.
+- A network's size has no limit. Each push or change keeps a copy of the network for undo, so 2,000 pushes through 2,000 pipes take 130 MB, which r and o don't free. A change reroutes all of its excess at one key, so thousands of detours through 10,000 pipes hold the screen still for about half a minute.
 - Names are compared exactly, even if they look alike. É as one character and É as two are different junctions.
 - A pipe from a junction to itself is refused, and so is one that names a junction that wasn't declared.
 - `source`, `sink` and `junctions` are allowed as names. So with a junction called `junctions`, a mistyped pipe such as `junctions -T 3` declares the junctions `-T` and `3`, which the picture then shows.
@@ -44,7 +45,7 @@ None.
 - When the panes have no room for a single row of the picture, `Make the terminal taller to see the network.` takes their place, and wraps if it has to. That's below 12 rows if they're stacked, and below 9 if they're side by side. The header, the words and the keys still work.
 - A network with no way through is finished from the start, with a flow of 0.
 - Greed is stuck whenever only paths that take flow back are left, whoever chose the pushes. Then g clears the path, even one that's half chosen, and the words say why.
-- Automatic play is greedy until greed is stuck or a push has taken something back, and uses shortest paths from then on. A change never counts as taking back. Any command that works on the run pauses it, and so do e and the help. It waits while another network is shown.
+- Automatic play is greedy until greed is stuck or a push has taken something back, and uses shortest paths from then on. It goes only by the pushes in the list, so a change never counts as taking back, and nor does a push from before an r or an o. Any command that works on the run pauses it, and so do e and the help. It waits while another network is shown.
 - Each network keeps its run and its changes while another is shown. Nothing is saved at the end.
 - The same file is always laid out in the same way. A change keeps the order of the junctions and pipes, though the gaps grow or shrink to fit the numbers. So on 80 columns, a capacity of two digits makes lesson 2 or 4 scroll.
 - e's question starts at the first red pipe, or else at pipe 1, counting in the file's order. With no pipes, e does nothing.
@@ -56,4 +57,5 @@ None.
 - An excess is rerouted to the pipe's far end, shortest path first. Such a path may pass through the source or the sink. Flow that only went round a loop is taken back, and counts as rerouted.
 - What can't be rerouted is lost, from the pipes that brought it from the source and carried it on to the sink. The same keys always give the same result.
 - A change is numbered among the pushes, with what was rerouted and lost only if there was an excess.
-- r and o empty the list, so neither can be undone.
+- r and o empty the list, and u undoes them in their turn. One that alters none of the capacities, the flow and the list isn't counted, though it still clears the path.
+- An undo clears the path, unless there's nothing to undo.

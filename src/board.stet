@@ -29,6 +29,8 @@ pub type Board {
   pub readonly layout: Frozen<Layout>,
   pub readonly original: Frozen<Network>,  // as the file has it
   pub readonly run: Run,
+  // The runs that a restart or a restore has put aside, for undo, with the latest last.
+  pub readonly earlier_runs: List<Frozen<Run>> = [],
   pub readonly choice: Size = 0,  // a position in `choices()`
   // Whether every path that's left takes something back. No path does before the first push.
   pub readonly is_greed_stuck: Bool = false,
@@ -37,7 +39,7 @@ pub type Board {
   pub readonly question: Question? = none,
   // The cell of the picture that the user has scrolled to. It's none while the panes follow the
   // run.
-  pub scrolled_to: (Int, Int)? = none,
+  pub readonly scrolled_to: (Int, Int)? = none,
 }
   claim @is_greed_stuck
     == (@run.final_cut() is none and not any path: List<Step> { is_forward_path(@run.flow, path) })
@@ -50,7 +52,45 @@ pub type Board {
 
   // The network is the file's, apart from its capacities, and is always laid out in the same way.
   claim has_same_shape(@run.flow.network, @original.value)
+  claim every earlier in @earlier_runs { has_same_shape(earlier.flow.network, @original.value) }
   claim every method { @original == old @original and @layout == old @layout }
+
+  // Only an undo loses work. `apply` and `perform` claim this of their other commands.
+  claim every method except [apply, perform] { keeps_work(old self, self) }
+
+// Whether two boards have the same capacities, flow and list, and the same left to undo.
+spec fn has_same_work(one: Board, other: Board) -> Bool {
+  one.run.flow == other.run.flow
+    and one.run.history == other.run.history
+    and one.earlier_runs == other.earlier_runs
+}
+
+// Whether `after` has all of `before`'s work, and just one more thing to undo.
+spec fn is_one_ahead(before: Board, after: Board) -> Bool {
+  if after.run.history.last() is some(last) {
+    last.before == before.run.flow
+      and after.run.history[..after.run.history.size - 1] == before.run.history
+      and after.earlier_runs == before.earlier_runs
+  } else {
+    after.earlier_runs.last() is some(earlier)
+      and earlier.flow == before.run.flow
+      and earlier.history == before.run.history
+      and after.earlier_runs[..after.earlier_runs.size - 1] == before.earlier_runs
+  }
+}
+
+// Anything that alters the capacities, the flow or the list can be undone, and nothing else counts.
+spec fn keeps_work(before: Board, after: Board) -> Bool {
+  if after.run.flow == before.run.flow and after.run.history == before.run.history {
+    has_same_work(before, after)
+  } else {
+    is_one_ahead(before, after)
+  }
+}
+
+spec fn undoes_work(before: Board, after: Board) -> Bool {
+  if before.can_undo() { is_one_ahead(after, before) } else { has_same_work(before, after) }
+}
 
 pub fn Board.new(take lesson: Lesson) -> Board {
   claim result.run.flow.network == lesson.network and result.run.flow.total == 0
@@ -68,6 +108,8 @@ pub fn Board.is_changed(self) -> Bool {
 
   @run.flow.network.pipes != @original.pipes
 }
+
+pub fn Board.can_undo(self) -> Bool { not @run.history.is_empty() or not @earlier_runs.is_empty() }
 
 // The steps that could come next, in the order that they're drawn from top to bottom.
 pub fn Board.choices(self) -> List<Step> {
@@ -152,8 +194,7 @@ spec fn has_effect(
     :greediest => is_same_but_for_route(after, before) and shows_greediest(after)
     :shortest => is_same_but_for_route(after, before)
       and (is_shortest_path(after.flow, after.route) or after.final_cut() is not none)
-    :undo => after.flow
-      == if before.history.last() is some(last) { last.before } else { before.flow }
+    :undo => true  // It may bring back an earlier run, so `undoes_work` says what it does.
     :restart => is_start_of(before.flow.network, after)
     :restore => is_start_of(original, after)
     :follow | :confirm => is_same_but_for_route(after, before)
@@ -172,6 +213,7 @@ spec fn moves_choice(command: Command, before: Int, after: Int, count: Int) -> B
 // Does what the user asked. Any command takes over from a run that's playing by itself.
 pub fn Board.apply(edit self, command: Command) {
   claim has_effect(command, @original.value, old @typed_amount, old @run, @run)
+  claim if command is :undo { undoes_work(old self, self) } else { keeps_work(old self, self) }
   claim moves_choice(command, old @choice, @choice, @run.choices().size)
 
   // An amount is never left over for another path or another flow.
@@ -190,11 +232,6 @@ pub fn Board.apply(edit self, command: Command) {
   if command is not :previous_choice | :next_choice | :follow | :confirm { @typed_amount.clear() }
   @is_playing = command is :play_or_pause and not @is_playing and @run.final_cut() is none
   @perform(command)
-}
-
-// Whether two boards have the same capacities, flow and list.
-spec fn has_same_work(one: Board, other: Board) -> Bool {
-  one.run.flow == other.run.flow and one.run.history == other.run.history
 }
 
 // Whatever any other command does to the class's work, one undo takes it back.
@@ -233,6 +270,8 @@ pub fn Board.erase(edit self) {
 
   if @typed_amount.is_empty() { @apply(:step_back) } else { _ = @typed_amount.pop() }
 }
+
+pub fn Board.scroll_to(edit self, cell: (Int, Int)) { @scrolled_to = cell }
 
 pub fn Board.pause(edit self) {
   claim @run == old @run
@@ -278,6 +317,7 @@ fn Board.perform(edit self, command: Command) {
   proved require @typed_amount.is_empty()
     or command is :previous_choice | :next_choice | :follow | :confirm
   claim has_effect(command, @original.value, old @typed_amount, old @run, @run)
+  claim if command is :undo { undoes_work(old self, self) } else { keeps_work(old self, self) }
   claim moves_choice(command, old @choice, @choice, @run.choices().size)
   claim if command is :greediest and not old @is_greed_stuck {
     @run.is_at_sink() or @run.final_cut() is not none
@@ -312,13 +352,31 @@ fn Board.perform(edit self, command: Command) {
     :clear_route => @run.clear_route()
     :greediest => _ = @run.find_greediest()
     :shortest => @run.find_shortest()
-    :undo => @run.undo()
-    :restart => @run = Run.new(@run.flow.network)
-    :restore => @run = Run.new(@original.value)
+    :undo => undo(edit @run, edit @earlier_runs)
+    :restart => start_over(edit @run, edit @earlier_runs, @run.flow.network)
+    :restore => start_over(edit @run, edit @earlier_runs, @original.value)
   }
 
   @choice = 0
   @is_greed_stuck = leaves_greed_stuck(@run)
+}
+
+// Begins a new run, and puts the old one aside unless it was no different.
+fn start_over(edit run: Run, edit earlier_runs: List<Frozen<Run>>, take network: Network) {
+  var earlier = replace(edit run, Run.new(network))
+  earlier.clear_route()
+  if earlier.flow != run.flow or not earlier.history.is_empty() {
+    earlier_runs.push(Frozen.of(earlier))
+  }
+}
+
+// Once the list is empty, the next thing to undo is the restart or the restore that emptied it.
+fn undo(edit run: Run, edit earlier_runs: List<Frozen<Run>>) {
+  if not run.history.is_empty() {
+    run.undo()
+  } else if earlier_runs.pop() is some(earlier) {
+    run = earlier.value
+  }
 }
 
 fn leaves_greed_stuck(run: Run) -> Bool {

@@ -36,6 +36,20 @@ pub fn Teacher.press(edit self, keys: Str) {
   @screen = sight.cells_of(frame)
 }
 
+pub fn Teacher.wait_a_beat(edit self) {
+  @session.advance(1500ms)
+  @press("")
+}
+
+// Chooses a path by hand, through these junctions.
+pub fn Teacher.choose(edit self, junctions: [Str]) {
+  @press("")
+  for junction in junctions {
+    while not @says("): to {junction},") { @press(down) }
+    @press(right)
+  }
+}
+
 pub fn Teacher.lines(self) -> List<Text> { @screen.map(row => Text(sight.text_of(row).trim())) }
 pub fn Teacher.header(self) -> Text { @lines()[0] }
 
@@ -47,6 +61,8 @@ pub fn Teacher.below(self) -> List<Text> {
     .map(line => Text(line.trim_suffix("┃").trim_suffix("│").trim()))
     .filter(line => not line.is_empty())
 }
+
+pub fn Teacher.has_total(self, total: Int) -> Bool { @header().ends_with(": {total}") }
 
 pub fn Teacher.is_changed(self) -> Bool { @header().contains("(changed)") }
 

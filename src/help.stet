@@ -18,11 +18,11 @@ const explanation = """
   f            find a shortest path, which may take flow back
   a            play the run automatically, or pause it
   e            what if? change a pipe's capacity, during a run or after it
-  u r          undo a push or a change, or restart
+  u            undo the last push, change, r or o
+  r            restart with the capacities as they are
   o            bring back the file's capacities, and restart
   n p          go to the next or the previous network
-  h j k l      scroll a large network
-  PgUp PgDn    scroll the words below the panes
+  h j k l      scroll a large network (PgUp PgDn scroll the words below)
   q            quit
   """
 

@@ -1,13 +1,6 @@
 // Typing the amount of a push, as the class sees it on a standard terminal.
 import ./classroom { Teacher, backspace, down, escape, left, right, up }
 
-fn Teacher.has_total(self, total: Int) -> Bool { @header().ends_with(": {total}") }
-
-fn Teacher.wait_a_beat(edit self) {
-  @session.advance(1500ms)
-  @press("")
-}
-
 test "Enter pushes just the amount that's typed, and u undoes that" {
   var teacher = Teacher.built_in()
   teacher.press(each("g2", "g002"))
@@ -198,15 +191,6 @@ test "typing leaves the panes where they were scrolled to" {
   var teacher = Teacher.with_file("source S / sink T{" / S -> T 20".repeat(40)} / S -> T 19")
   teacher.press(right + "j".repeat(20) + "15" + backspace)
   expect teacher.lines().any(line => line.contains(" 0/19 ")) and teacher.says("pushes 1 (typed)")
-}
-
-// Chooses a path by hand, through these junctions.
-fn Teacher.choose(edit self, junctions: [Str]) {
-  @press("")
-  for junction in junctions {
-    while not @says("): to {junction},") { @press(down) }
-    @press(right)
-  }
 }
 
 test "a worked exercise can be followed push for push" {

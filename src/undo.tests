@@ -1,5 +1,5 @@
 // Undoing, as the class sees it on a standard terminal.
-import ./classroom { Teacher, up }
+import ./classroom { Teacher, right, up }
 
 // The numbered lines of the list.
 fn Teacher.list(self) -> List<Text> { @below().filter(line => line[0].is_digit()) }
@@ -30,7 +30,7 @@ test "pushes, changes, r and o are each undone in their turn" {
   teacher.press("u")
   expect teacher.list().is_empty() and teacher.flows().has("B→T 0/2") and teacher.is_changed()
   teacher.press("u")
-  expect teacher.header().ends_with(": 3") and teacher.flows().has("B→T 2/2 -1")
+  expect teacher.has_total(3) and teacher.flows().has("B→T 2/2 -1")
   expect teacher.list().last() == "2. Narrowed B→T from 3 to 2: 1 rerouted, 0 lost"
   teacher.press("u")
   expect teacher.flows().has("B→T 3/3 +3") and not teacher.is_changed()
@@ -40,4 +40,59 @@ test "pushes, changes, r and o are each undone in their turn" {
   start = copy teacher.screen
   teacher.press("u")
   expect teacher.screen == start
+}
+
+test "an r or an o that only clears the path isn't counted" {
+  var teacher = Teacher.built_in()
+  teacher.press("g\rr" + right + each("r", "o"))
+  expect teacher.below()[0] == "Path: S"
+  teacher.press("u")
+  expect teacher.list() == ["1. +3 along S → A → B → T"]
+}
+
+test "an r that only empties the list is counted" {
+  var teacher = Teacher.built_in()
+  teacher.press("e4\re3\r" + each("r", "o") + "u")
+  expect teacher.list() == ["1. Widened S→A from 3 to 4", "2. Narrowed S→A from 4 to 3"]
+}
+
+test "undoing an r clears the path and the amount, as undoing a push does" {
+  var teacher = Teacher.built_in()
+  teacher.press("g\r")
+  stuck = copy teacher.screen
+  teacher.press("f1rg2u")
+  expect teacher.screen == stuck
+}
+
+test "each network undoes its own r" {
+  var teacher = Teacher.built_in()
+  teacher.press("g\rrnu")
+  expect teacher.header().starts_with("2/4") and teacher.has_total(0)
+  teacher.press("pu")
+  expect teacher.has_total(3)
+}
+
+test "automatic play goes only by the pushes in the list" {
+  var teacher = Teacher.with_file(
+    "source S / sink T / junctions A B / S -> A 9 / S -> B 6 / A -> B 9 / A -> T 6 / B -> T 9"
+      + " / S -> T 1"  // This is the shortest path, and never the widest.
+  )
+
+  teacher.press("g5\r")
+  teacher.choose(["B", "A", "T"])
+  teacher.press("2\r")
+  expect teacher.says("2. +2 along S → B ⇢ A → T, taking 2 back from A→B")
+  for (keys, path) in [("ra", "Path: S → A → B → T"), ("ua", "Path: S → T")] {
+    teacher.press(keys)
+    teacher.wait_a_beat()
+    expect teacher.below()[0] == path
+  }
+}
+
+test "the help says what u undoes, and still gives the keys that scroll" {
+  var teacher = Teacher.built_in()
+  teacher.press("?")
+  for words in ["u            undo the last push, change, r or o", "PgDn scroll the words below)"] {
+    expect teacher.lines().any(line => line.contains(words))
+  }
 }

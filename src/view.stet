@@ -160,7 +160,7 @@ table pane_title(pane: Pane) -> Str {
 
 fn both_panes(edit board: Board, panes: Panes) {
   for (key, by) in scroll_keys {
-    if ui.is_pressed(:char(key)) { board.scrolled_to = panes.scrolled(focus(board, panes), by) }
+    if ui.is_pressed(:char(key)) { board.scroll_to(panes.scrolled(focus(board, panes), by)) }
   }
 
   if panes.size.1 == 0 {

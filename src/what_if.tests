@@ -67,12 +67,11 @@ test "each network keeps its changes, r keeps them too, and o drops them" {
   expect teacher.screen == narrowed
 
   teacher.press("r")
-  restarted = copy teacher.screen
   expect teacher.header().ends_with(": 0") and teacher.is_changed()
   expect teacher.flows() == ["A→B 0/3", "A→T 0/2", "B→T 0/0", "S→A 0/3", "S→B 0/2"]
   teacher.press("u")
-  expect teacher.screen == restarted
-  teacher.press("g\r")
+  expect teacher.screen == narrowed
+  teacher.press("rg\r")
   expect teacher.is_over_at(2, "A→T 2 + B→T 0")
   teacher.press("o")
   expect teacher.screen == opening

@@ -88,6 +88,8 @@ fn main() {
   play("S -> T 150\n" + large_network(), [
     ("g\r", "Flow from S to T: 150"),
     ("e0\r", "Flow from S to T: 100"),
+    ("ro", "Flow from S to T: 0"),
+    ("uu", "Flow from S to T: 100"),
     ("u", "Flow from S to T: 150"),
     ("g1", "Enter pushes 1 (typed)."),
     ("\r", "Flow from S to T: 151"),
