@@ -71,6 +71,14 @@ fn last_screen() -> Text {
   screen.frame(0).text()
 }
 
+test "once there's work to lose, q and y quit, and Ctrl-C does so at once" {
+  run_as_written()
+  (keys, exit_code) = each(("qy", 0), ("\x03", 130), ("q\x03", 130), ("?q\x03", 130))
+  for index, key in "g\r{keys}".char_list() { Stdin.after(1s * (index + 1), "{key}") }
+  expect main() == exit_code and Terminal.mode is :normal
+  expect last_screen().contains("Quit, and lose all your work?") == keys.contains("q")
+}
+
 test "several files are shown in the order that they're named, each with its own network" {
   run_as_written()
   Fs.files["dam.txt"] = copy "source Lake\nsink Sea\nLake -> Sea 41".bytes
