@@ -1,5 +1,9 @@
 // Quitting, as the class sees it on a standard terminal.
-import ./classroom { Teacher, escape }
+import random
+import ./board { Board }
+import ./classroom { Teacher, down, escape, left, right, up }
+import ./flow { Flow }
+import ./run { Entry }
 
 const question = "Quit, and lose all your work? y quits, and any other key goes back."
 
@@ -46,4 +50,63 @@ test "going back keeps e's question, the amount and the help" {
   expect teacher.is_asked()
   teacher.press(escape)
   expect teacher.screen == help and not teacher.session.has_quit()
+}
+
+const moves: List<Text> = [
+  "g\r",
+  "f\r",
+  "g1\r",
+  "e1\r",
+  "e7\r",
+  "r",
+  "o",
+  "u",
+  "n",
+  "p",
+  "a",
+  "g",
+  "g2",
+  "e",
+  "e7",
+  "?",
+  right,
+  escape,
+]
+
+// A class that's anywhere in its work, apart from having pressed q.
+fn teacher_at_work(seed: u32) -> Teacher {
+  var rng = random.new(seed), teacher = Teacher.built_in()
+  teacher.press("")
+  for _ in 0..rng.below(8) { teacher.press(moves[rng.below(moves.size)]) }
+  teacher
+}
+
+// Every key that's sent as one byte, apart from Ctrl-C, and some of each other kind.
+fn all_keys() -> List<Text> {
+  bytes = List.filled_by(128, code => "{Char(u8(code))}").filter(key => key != "\x03")
+  bytes + [up, down, left, right, "\x1b[5~", "\x1b[6~", "\x1b[3~", "\x1bOP", "\x1bq", "\x1by", "é"]
+}
+
+// Each flow and list that u could go back to, from the first one to the one that's shown.
+fn past_of(take board: Board) -> List<(Flow, List<Frozen<Entry>>)> {
+  var past = List<(Flow, List<Frozen<Entry>>)>()
+  while past.last() != (board.run.flow, board.run.history) {
+    past.push((board.run.flow, board.run.history))
+    board.apply(:undo)
+  }
+
+  past.reversed()
+}
+
+test "no single key but u or Ctrl-C loses a push or a change for good" (seed: u32) {
+  start = teacher_at_work(seed)
+  pasts = start.app.boards.map(board => past_of(board))
+  for key in all_keys().filter(key => key != "u") {
+    var teacher = copy start
+    teacher.press(key)
+    for index, past in pasts {
+      if teacher.session.has_quit() { expect past.size == 1 }
+      expect past_of(teacher.app.boards[index]).first_items(past.size) == past
+    }
+  }
 }
