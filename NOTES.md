@@ -20,6 +20,7 @@ None.
 14. With no amount typed, a push sends all that its path has room for, and Backspace steps back. An amount that was forgotten or deleted affects no later key.
 15. A number with one of the marks `.`, `,`, `-`, `+` and `/` never becomes a push or a capacity.
 16. After any undo, the capacities, the flow and the list are just what they were before the thing that's undone.
+17. No single key but u or Ctrl-C loses a push or a change for good.
 
 ## Other rules that a user would notice
 - A path never visits a junction twice, and stops at the sink.
@@ -45,7 +46,7 @@ None.
 - When the panes have no room for a single row of the picture, `Make the terminal taller to see the network.` takes their place, and wraps if it has to. That's below 12 rows if they're stacked, and below 9 if they're side by side. The header, the words and the keys still work.
 - A network with no way through is finished from the start, with a flow of 0.
 - Greed is stuck whenever only paths that take flow back are left, whoever chose the pushes. Then g clears the path, even one that's half chosen, and the words say why.
-- Automatic play is greedy until greed is stuck or a push has taken something back, and uses shortest paths from then on. It goes only by the pushes in the list, so a change never counts as taking back, and nor does a push from before an r or an o. Any command that works on the run pauses it, and so do e and the help. It waits while another network is shown.
+- Automatic play is greedy until greed is stuck or a push has taken something back, and uses shortest paths from then on. It goes only by the pushes in the list, so a change never counts as taking back, and nor does a push from before an r or an o. Any command that works on the run pauses it, and so do e, the help and q's question. It waits while another network is shown.
 - Each network keeps its run and its changes while another is shown. Nothing is saved at the end.
 - The same file is always laid out in the same way. A change keeps the order of the junctions and pipes, though the gaps grow or shrink to fit the numbers. So on 80 columns, a capacity of two digits makes lesson 2 or 4 scroll.
 - e's question starts at the first red pipe, or else at pipe 1, counting in the file's order. With no pipes, e does nothing.
@@ -59,3 +60,4 @@ None.
 - A change is numbered among the pushes, with what was rerouted and lost only if there was an excess.
 - r and o empty the list, and u undoes them in their turn. One that alters none of the capacities, the flow and the list isn't counted, though it still clears the path.
 - An undo clears the path, unless there's nothing to undo.
+- q's question pauses only the network that's shown, which stays paused after going back. Only a small y with no Alt or Ctrl quits. Any other key but Ctrl-C only closes the question, even Y or Ctrl-Z.

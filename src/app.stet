@@ -15,6 +15,7 @@ pub type App {
   pub readonly boards: List<Board>,
   pub readonly current: Size = 0,
   pub is_help_open: Bool = false,
+  pub is_asking_to_quit: Bool = false,
 }
   claim @current < @boards.size
 

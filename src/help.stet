@@ -23,7 +23,7 @@ const explanation = """
   o            bring back the file's capacities, and restart
   n p          go to the next or the previous network
   h j k l      scroll a large network (PgUp PgDn scroll the words below)
-  q            quit
+  q            quit, asking first if there's anything to undo
   """
 
 pub fn show(edit is_open: Bool) {
@@ -32,7 +32,5 @@ pub fn show(edit is_open: Bool) {
     if ui.is_pressed(:escape) or ui.is_pressed(:enter) or ui.is_pressed(:char('?')) {
       is_open = false
     }
-
-    if ui.is_pressed(:char('q')) { ui.quit() }
   })
 }

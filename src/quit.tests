@@ -4,11 +4,15 @@ import ./board { Board }
 import ./classroom { Teacher, down, escape, left, right, up }
 import ./flow { Flow }
 import ./run { Entry }
+import ./sight
 
-const question = "Quit, and lose all your work? y quits, and any other key goes back."
+const words = "Quit, and lose all your work? y quits, and any other key goes back."
+
+const page_up = "\x1b[5~"
+const page_down = "\x1b[6~"
 
 fn Teacher.is_asked(self) -> Bool {
-  not @session.has_quit() and @lines().any(line => line.contains(question))
+  not @session.has_quit() and @lines().any(line => line.contains(words))
 }
 
 test "with nothing to undo, q quits at once" {
@@ -84,7 +88,7 @@ fn teacher_at_work(seed: u32) -> Teacher {
 // Every key that's sent as one byte, apart from Ctrl-C, and some of each other kind.
 fn all_keys() -> List<Text> {
   bytes = List.filled_by(128, code => "{Char(u8(code))}").filter(key => key != "\x03")
-  bytes + [up, down, left, right, "\x1b[5~", "\x1b[6~", "\x1b[3~", "\x1bOP", "\x1bq", "\x1by", "é"]
+  bytes + [up, down, left, right, page_up, page_down, "\x1b[3~", "\x1bOP", "\x1bq", "\x1by", "é"]
 }
 
 // Each flow and list that u could go back to, from the first one to the one that's shown.
@@ -109,4 +113,55 @@ test "no single key but u or Ctrl-C loses a push or a change for good" (seed: u3
       expect past_of(teacher.app.boards[index]).first_items(past.size) == past
     }
   }
+}
+
+test "any key but y only closes the question" (seed: u32) {
+  var before = teacher_at_work(seed)
+  if before.app.board().is_playing { before.press("a") }
+  var asked = copy before
+  asked.press("q")
+  if asked.session.has_quit() { return }
+
+  expect asked.is_asked()
+  for key in all_keys().filter(key => key != "y") {
+    var after = copy asked
+    after.press(key)
+    expect after.screen == before.screen and after.app == before.app
+    expect not after.session.has_quit()
+  }
+}
+
+test "q pauses automatic play, which stays paused" {
+  var teacher = Teacher.built_in()
+  teacher.press("g\raq")
+  expect teacher.is_asked() and not teacher.header().contains("Playing")
+  for keys in ["", "a"] {
+    teacher.press(keys)
+    for _ in 0..2 { teacher.wait_a_beat() }
+    expect teacher.has_total(3) and not teacher.header().contains("Playing")
+  }
+}
+
+test "going back leaves the panes, the list and the help where they were scrolled to" {
+  var teacher = Teacher.with_file("source S / sink T{" / S -> T 1".repeat(30)}", (80, 14))
+  teacher.press("f\r".repeat(20))
+  for keys in ["j", page_up, "?", page_down] {
+    unscrolled = copy teacher.screen
+    teacher.press(keys)
+    scrolled = copy teacher.screen
+    expect scrolled != unscrolled
+    for key in ["k", page_up, page_down] {
+      teacher.press("q")
+      teacher.press(key)
+      expect teacher.screen == scrolled
+    }
+  }
+}
+
+test "on a small screen, the whole question can be read" {
+  var teacher =
+    Teacher.with_file("source S / sink T / S -> T 4", (each(30, 80, 200), each(5, 7, 12)))
+  teacher.press("g\r" + each("", "e", "?") + "q")
+  inside = sight.pane(teacher.screen, "Quit").0.map(row => sight.text_of(row))
+  expect inside.join(" ").words().list().join(" ") == words
 }

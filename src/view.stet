@@ -8,6 +8,7 @@ import ./help
 import ./numeral { Numeral }
 import ./panes { Panes }
 import ./question { Reply }
+import ./quit
 import ./story { Mood, Status }
 
 const bindings: List<(Key, Command)> = [
@@ -79,13 +80,13 @@ pub fn show(edit app: App) {
 
   header(app)
   ui.component("lesson {app.current}", () => lesson_view(edit app.board()))
-  if ui.is_pressed(:char('q')) { ui.quit() }
   if ui.is_pressed(:char('?')) {
     app.board().pause()
     app.is_help_open = true
   }
 
   if app.is_help_open { help.show(edit app.is_help_open) }
+  quit.show(edit app)
 }
 
 fn lesson_view(edit board: Board) {

@@ -14,7 +14,8 @@ fn wait_for(terminal: net.Conn, edit screen: tui.Pane, text: Str) {
   }
 }
 
-// Loads a network. For each turn, types its keys and waits for its text. Then quits.
+// Loads a network. For each turn, types its keys and waits for its text. Then quits, which has to
+// ask first.
 fn play(network: Str, turns: [(Str, Str)]) {
   program = settings.program("PROGRAM") else panic("PROGRAM isn't set")
   options = exec.Start {
@@ -36,6 +37,8 @@ fn play(network: Str, turns: [(Str, Str)]) {
   }
 
   terminal.add("q".bytes)
+  wait_for(terminal, edit screen, "Quit, and lose all your work?")
+  terminal.add("y".bytes)
 
   // Read to the end, since it can't end while the terminal's buffer is full.
   while tasks.limit_waits(10s, () => terminal.next()) is not none {}
@@ -79,6 +82,7 @@ fn main() {
   play("S -> T 30", [
     ("g2.5\r", "Enter can't push 2.5 (typed): type a whole number, in digits alone."),
     ("e-5\r", "Type a whole number, in digits alone."),
+    ("\x7f\x7f5\r", "1. Narrowed S→T from 30 to 5"),
   ])
 
   finish = "f\r".repeat(100)
