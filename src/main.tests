@@ -51,6 +51,18 @@ test "a mistake in the file is reported with its line" {
   expect Log.lines == ["flow: mill.txt:3: a capacity has to be a whole number, 0 or more"]
 }
 
+test "a pipe that was joined to a note or a title is reported, before any later mistake" {
+  run_as_written()
+  joined = each("note Try this. S -> A 3", "note Try this.S -> A 3", "title The mill S -> A 3")
+  file = "source S\nsink T\njunctions A\n{joined}\nA -> T 3\n{each("", "foo")}"
+  Fs.files["mill.txt"] = copy file.bytes
+  Stdin.after(1s, "q")
+  expect main() == 1
+  expect Log.lines == [
+    "flow: mill.txt:4: this line ends like a pipe, so give the pipe its own line, or end this one with a full stop",
+  ]
+}
+
 test "a missing file is reported" {
   run_as_written()
   Fs.files.clear()
