@@ -169,6 +169,23 @@ test "order, spacing and comments don't change the network" (sketch: Sketch, see
     == (written.0, written.1, written.2, written.3.sorted())
 }
 
+// Commenting a pipe out is allowed, so a comment is the one line that can swallow the next.
+test "a file with two lines joined is refused, or else has all of its pipes" (
+  sketch: Sketch,
+  seed: u32,
+) {
+  lines = ["title The mill"] + shuffled_lines(sketch.network(), seed)
+  pipes = by_name(parse(lines.join("\n"), "").network).3
+  for at in 1..lines.size {
+    if lines[at - 1].trim().starts_with("#") { continue }
+    for gap in ["", " "] {
+      text = lines[..at].join("\n") + gap + lines[at..].join("\n")
+      opened = parse(text, "") catch _ { continue }
+      expect by_name(opened.network).3 == pipes
+    }
+  }
+}
+
 const wrong_lines: List<(Text, Problem)> = [
   ("S->T 3", :unknown_line),
   ("S <- T 3", :unknown_line),
