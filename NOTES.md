@@ -11,7 +11,7 @@ None.
 5. The spare pane tells the truth: each pipe offers its unused capacity forward, and what it carries backward.
 6. The network on the screen is the one in the teacher's file, apart from the capacities that were changed with e, and the header says `(changed)` just while any differs. A file with a mistake is refused, and never guessed at.
 7. A file with mistakes is refused at the earliest wrong line, and no good line is blamed.
-8. Every file that opened before opens as the same network, unless it has a junction called `note` or `title`.
+8. Every file that opened before opens as the same network, unless it has a junction called `note` or `title`, or a note or a title that ends like a pipe.
 9. The screen never says to scroll a pane that has no room to show anything.
 10. After a change of capacity, the total is what it was before, or the most that the changed network can carry, whichever is less.
 11. The total is the listed pushes, less what the listed changes lost.
@@ -40,6 +40,7 @@ None.
 - Lines end with LF or CR LF. Any other line break between two words is refused, even in a comment, since it could hide a pipe. So is a name with a control character, and a file that isn't UTF-8.
 - If any file has a mistake, the program names the first such file, and exits with 1 before it opens the screen. A file that isn't UTF-8 is refused as a whole, with no line.
 - A name counts as declared if it's on any `source`, `sink` or `junctions` line, even a later one with a mistake of its own. Of two lines that clash, the later is the wrong one.
+- A line whose second word is `->` is judged as a pipe, even if it begins with `note` or `title`.
 - While the source or the sink line is missing, no pipe is blamed for an undeclared name. The earliest other mistake is named, or else the missing line. A line that's there but wrong, such as a bare `source`, isn't missing.
 - If a path or the list of the cut's pipes doesn't fit below the panes, it scrolls together with the pushes. The end of the path, or the cut's capacity, is shown first.
 - A number or a name that runs past a pane's edge has … at that edge.

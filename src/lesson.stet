@@ -9,6 +9,7 @@ pub table Problem  | message: Str {
   unknown_line     | "expected title, note, source, sink, junctions, or a pipe such as A -> B 5"
   stray_line_break | "this line has a line break in it that isn't LF or CR LF"
   bad_pipe         | "a pipe is written like A -> B 5"
+  joined_pipe      | "this line ends like a pipe, so give the pipe its own line, or end this one with a full stop"
   bad_capacity     | "a capacity has to be a whole number, 0 or more"
   too_large        | "the capacities add up to more than 9,223,372,036,854,775,807"
   loop_pipe        | "a pipe has to join two different junctions"
@@ -69,6 +70,13 @@ pub fn parse(text: Str, default_title: Str) -> Lesson {
     }
   }
 
+  // Nor does a note or a title end like a pipe to one of the junctions.
+  claim if succeeds {
+    every line in lines {
+      if pipe_end_in_prose(line) is some(name) { not result.network.names.has(name) }
+    }
+  }
+
   // The junctions are just those that are declared. No two are alike, and none begins with #.
   claim if succeeds {
     result.network.names == lines.flat_map(line => names_on(line))
@@ -89,13 +97,16 @@ pub fn parse(text: Str, default_title: Str) -> Lesson {
   }
 
   file = text.trim_prefix("\u{feff}").lines()
-  known_names = names_anywhere(file)
+  known = names_anywhere(file)
   var declared = Declarations {}, named_pipes = List<NamedPipe>(), total = 0
   for index, line in file {
     // Each pipe so far is what its line says.
     invariant are_written_as(named_pipes, lines[..index].filter(earlier => is_pipe_line(earlier)))
 
     invariant every earlier in lines[..index] { is_known_line(earlier) }
+    invariant every earlier in lines[..index] {
+      if pipe_end_in_prose(earlier) is some(name) { not known.names.has(name) }
+    }
 
     // The junctions so far are those that the lines so far declare.
     invariant declared.junctions.keys() == lines[..index].flat_map(earlier => names_on(earlier))
@@ -111,14 +122,14 @@ pub fn parse(text: Str, default_title: Str) -> Lesson {
     words = line.words().list()
     if words.is_empty() or words[0].starts_with("#") { continue }
     if words.get(1) == "->" {
-      pipe = parse_pipe(line, known_names) catch problem {
-        fail Mistake { line: index + 1, problem }
-      }
+      pipe = parse_pipe(line, known) catch problem { fail Mistake { line: index + 1, problem } }
 
       // Checking the total here means that no sum of flows or capacities can overflow later.
       total = total.checked_add(pipe.capacity)
         else fail Mistake { line: index + 1, problem: :too_large }
       named_pipes.push(pipe)
+    } else if words[0] is "note" | "title" and ends_like_pipe(words, known.names) {
+      fail Mistake { line: index + 1, problem: :joined_pipe }
     } else {
       declared.add(words[0], words[1..]) catch problem { fail Mistake { line: index + 1, problem } }
     }
@@ -141,11 +152,19 @@ pub fn parse(text: Str, default_title: Str) -> Lesson {
   }
 }
 
-// The names on every source, sink and junctions line, even one that has a mistake of its own. It's
-// none while the source or the sink line is missing, since that line might declare any name.
-fn names_anywhere(lines: [Str]) -> Set<Text>? {
+// The names on every source, sink and junctions line, even one that has a mistake of its own. They
+// aren't complete while the source or the sink line is missing, since that might declare any name.
+data KnownNames { names: Set<Text>, is_complete: Bool }
+
+fn names_anywhere(lines: [Str]) -> KnownNames {
+  claim every name in lines.flat_map(line => names_on(line)) { result.names.has(name) }
+
   var names = Set<Text>(), has_source = false, has_sink = false
-  for line in lines {
+  for index, line in lines {
+    invariant every name in lines[..index].flat_map(earlier => names_on(earlier)) {
+      names.has(name)
+    }
+
     words = line.words().list()
     if words.is_empty() or words.get(1) == "->" { continue }
     match words[0] {
@@ -158,7 +177,13 @@ fn names_anywhere(lines: [Str]) -> Set<Text>? {
     for name in words[1..] { names.add(name) }
   }
 
-  if has_source and has_sink { names } else { none }
+  KnownNames { names, is_complete: has_source and has_sink }
+}
+
+// The word before the arrow isn't looked at, since it may have run into the one before it.
+fn ends_like_pipe(words: [Str], names: Set<Text>) -> Bool {
+  ["->", to, digits] = words.last_items(3) else return false
+  names.has(to) and digits.bytes.all(digit => digit.is_digit())
 }
 
 // Some editors start a new line at these. The teacher would see a pipe on a line of its own, where
@@ -235,11 +260,11 @@ fn is_invisible(char: Char) -> Bool {
   char.is_space() or unicode.is_default_ignorable(char) or unicode.char_width(char) == 0
 }
 
-fn parse_pipe(line: Str, known_names: Set<Text>?) -> NamedPipe {
+fn parse_pipe(line: Str, known: KnownNames) -> NamedPipe {
   claim if succeeds { is_written_as(result, line) }
 
   [from, "->", to, digits] = line.words().list() else fail Problem.bad_pipe
-  if known_names is some(names) and not (names.has(from) and names.has(to)) {
+  if known.is_complete and not (known.names.has(from) and known.names.has(to)) {
     fail Problem.unknown_junction
   }
 
@@ -302,6 +327,14 @@ spec fn is_known_line(line: [u8]) -> Bool {
 
 spec fn is_first_word(word: [u8], line: [u8]) -> Bool {
   line.word_list().size > 0 and line.word_list()[0] == word
+}
+
+// The word between the arrow and the number, if a note or a title ends with those three.
+spec fn pipe_end_in_prose(line: [u8]) -> List<u8>? {
+  words = line.word_list()
+  if words.size < 4 or shapes_network(line) or words[0].starts_with("#") { return none }
+  is_number = every digit in words[words.size - 1] { '0' <= digit <= '9' }
+  if words[words.size - 3] == "->" and is_number { words[words.size - 2] } else { none }
 }
 
 // A line that gives a pipe or declares junctions.

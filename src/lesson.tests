@@ -60,6 +60,41 @@ test "a name that begins with something invisible is refused" {
     == (3, :invisible_name)
 }
 
+fn mill_with(line: Str) -> Text { ends + "junctions A\n{line}\nA -> T 3" }
+
+test "a note or a title that ends like a pipe is refused, however large its number" {
+  line = each("note S -> A 3", "title x\t->  S 007 ", "note x -> T 99999999999999999999\r")
+  expect mistake_in(mill_with(line)) == (4, :joined_pipe)
+}
+
+test "any other note, title or comment opens" {
+  line = each(
+    "note Try adding S -> A 3.",
+    "title Week 3 -> Part 2",
+    "# S -> A 3",
+    "# note S -> A 3",
+    "note S -> A 3 is missing",
+    "note S -> a 3",
+    "note S -> A -3",
+    "note S -> A 1.5",
+    "note S -> A",
+    "note S-> A 3",
+    "note A 3",
+    "note",
+  )
+
+  network = parse(mill_with(line), "").network
+  expect network.pipes.size == 1 and least_cut(network) == 0
+}
+
+test "such a note is the earliest mistake even if the name is declared later, or a line is missing" {
+  note = "note Try this. S -> A 3\n"
+  expect mistake_in(note + each(ends, "") + each("junctions A", "junctions B B A"))
+    == (1, :joined_pipe)
+  expect mistake_in(note + "sink T") == (none, :no_source)
+  expect mistake_in("foo\n" + note + ends + "junctions A") == (1, :unknown_line)
+}
+
 test "the capacities can add up to the largest Int, and no more" {
   expect mistake_in(ends + "S -> T 9223372036854775806\nS -> T 1") is none
   expect mistake_in(ends + "S -> T 9223372036854775807\nS -> T 1") == (4, :too_large)
@@ -149,7 +184,7 @@ test "any word is refused as a name, or else read as it was written" (text: Text
 // The lines of a file for this network, in any order, among lines that say nothing about it.
 fn shuffled_lines(network: Network, seed: u32) -> List<Text> {
   names = network.names
-  var lines: List<Text> = ["", " ", "# S -> T 1", "#S -> T 1", " # sink A", "note S -> T 1"]
+  var lines: List<Text> = ["", " ", "# S -> T 1", "#S -> T 1", " # sink A", "note S -> T 1."]
   lines.append(["source {names[network.source]}", "\tsink {names[network.sink]} "])
   for name in names[2..] { lines.push("junctions {name}") }
   for pipe in network.pipes {
@@ -201,6 +236,7 @@ const wrong_lines: List<(Text, Problem)> = [
   ("S -> T ３", :bad_capacity),
   ("S -> T 18446744073709551617", :too_large),
   ("junctions Y Y", :repeated_name),
+  ("note Look. S -> T 3", :joined_pipe),
   ("# The last pipe:\rS -> T 3", :stray_line_break),
   ("note Look.\u{b}S -> T 3", :stray_line_break),
   ("note Look.\u{c}S -> T 3", :stray_line_break),
@@ -295,6 +331,11 @@ fn is_wrong(file: [List<Str>], at: Int) -> Bool {
     if names_so_far.count(other => other == name) > 1 { return true }
   }
 
+  if line[0] is "note" | "title" and line.reversed() is [number, name, "->", ..] {
+    is_declared = file.any(other => names_in(other).has(name))
+    if is_declared and number.trim_chars(ascii_set("0123456789")).is_empty() { return true }
+  }
+
   is_repeated = file[..at].any(earlier => begins_with(earlier, line[0]))
   match line[0] {
     "source" | "sink" => is_repeated or line.size != 2
@@ -311,6 +352,10 @@ const mixed_lines: List<Text> = [
   "# A\u{2028}B",
   "title A",
   "note B",
+  "note See S -> A 1",
+  "note See S -> A 1.",
+  "title See -> B 2",
+  "# See S -> A 1",
   "foo A",
   "source S",
   "source A",
