@@ -12,6 +12,10 @@ pub const right = "\x1b[C"
 pub const left = "\x1b[D"
 pub const escape = "\x1b"
 pub const backspace = "\x7f"
+pub const ctrl_h = "\x08"
+
+// What a terminal sends when this text is pasted.
+pub fn pasted(text: Str) -> Text { "\x1b[200~{text}\x1b[201~" }
 
 pub data Teacher { app: App, session: ui.Session, screen: sight.Grid = [] }
 

@@ -1,6 +1,6 @@
 // Typing a number, whether it's an amount or a capacity.
 import random
-import ./classroom { Teacher, backspace }
+import ./classroom { Teacher, backspace, ctrl_h, pasted }
 import ./lesson
 
 const one_pipe = "source S / sink T / S -> T 300"
@@ -53,4 +53,37 @@ test "so is a new capacity" (seed: u32) {
   teacher.press("\r")
   expect teacher.app.board().run.flow.network.pipes[0].capacity == (value_in_a_file(typed) else 300)
   expect teacher.says("What if?") == (value_in_a_file(typed) is none)
+}
+
+test "a pasted number counts as typed, and any other paste does nothing" {
+  var teacher = Teacher.with_file("source S / sink T / S -> T 30")
+  teacher.press("g" + pasted("12" + each("\n", "\r", "\r\n")))
+  expect teacher.says("Enter pushes 12 (typed).") and teacher.has_total(0)
+
+  typed = copy teacher.screen
+  for text in ["q", "3 4", "7 units", "3\n4", "\t3", "３", "3\x7f", "", " \n"] {
+    teacher.press(pasted(text))
+    expect teacher.screen == typed and not teacher.session.has_quit()
+  }
+
+  teacher.press(backspace + pasted(".5"))
+  expect teacher.says("Enter can't push 1.5 (typed): type a whole number, in digits alone.")
+  teacher.press(backspace.repeat(4))
+  at_source = copy teacher.screen
+  teacher.press(pasted("12"))
+  expect teacher.screen == at_source and teacher.below()[0] == "Path: S"
+  teacher.press("e" + pasted("45") + "\r")
+  expect teacher.below().last() == "1. Widened S→T from 30 to 45"
+}
+
+test "Ctrl-H deletes a digit or a mark, and steps back once there are none" {
+  var teacher = Teacher.with_file("source S / sink T / S -> T 30")
+  teacher.press("g12" + ctrl_h)
+  expect teacher.says("Enter pushes 1 (typed).")
+  teacher.press(".5" + ctrl_h.repeat(3))
+  expect teacher.says("Enter pushes 30.")
+  teacher.press(ctrl_h)
+  expect teacher.below()[0] == "Path: S"
+  teacher.press("e45" + ctrl_h + "\r")
+  expect teacher.below().last() == "1. Narrowed S→T from 30 to 4"
 }
