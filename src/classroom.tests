@@ -1,4 +1,5 @@
 // A teacher who presses keys and reads the screen, for the tests of other modules.
+import random
 import extra/term_ui as ui
 import ./app { App }
 import ./lesson { Lesson }
@@ -32,6 +33,35 @@ pub fn Teacher.with_file(file: Str, size: (Int, Int) = (80, 24)) -> Teacher {
 pub fn Teacher.with_network(take network: Network) -> Teacher {
   loaded = Lesson { title: "Test", note: "", network }
   Teacher { app: App.new([loaded]), session: ui.Session.new((80, 24)) }
+}
+
+const moves: List<Text> = [
+  "g\r",
+  "f\r",
+  "g1\r",
+  "e1\r",
+  "e7\r",
+  "r",
+  "o",
+  "u",
+  "n",
+  "p",
+  "a",
+  "g",
+  "g2",
+  "e",
+  "e7",
+  "?",
+  right,
+  escape,
+]
+
+// A class that's anywhere in its work, apart from having pressed q.
+pub fn Teacher.at_work(seed: u32) -> Teacher {
+  var rng = random.new(seed), teacher = Teacher.built_in()
+  teacher.press("")
+  for _ in 0..rng.below(8) { teacher.press(moves[rng.below(moves.size)]) }
+  teacher
 }
 
 pub fn Teacher.press(edit self, keys: Str) {

@@ -87,3 +87,41 @@ test "Ctrl-H deletes a digit or a mark, and steps back once there are none" {
   teacher.press("e45" + ctrl_h + "\r")
   expect teacher.below().last() == "1. Narrowed S→T from 30 to 4"
 }
+
+// Two classes at the same point send different things, which have to leave them alike.
+fn expect_alike(start: Teacher, sent: Str, typed: Str) {
+  var sender = copy start, typist = copy start
+  sender.press(sent)
+  typist.press(typed)
+  expect sender.screen == typist.screen and sender.app == typist.app
+  expect sender.session.has_quit() == typist.session.has_quit()
+}
+
+test "anywhere, pasting a number does what typing it does, and Ctrl-H what Backspace does" (
+  seed: u32,
+) {
+  var rng = random.new(seed), teacher = Teacher.at_work(seed)
+  margins = ["", " ", "\n", "\r", "\r\n", "  \n "]
+  for keys in ["", "f", "e"] {
+    teacher.press(keys)
+    number = draw_number(edit rng)
+    (before, after) = (margins[rng.below(margins.size)], margins[rng.below(margins.size)])
+    expect_alike(teacher, pasted(before + number + after), number)
+    for count in 1..=number.size + 1 {
+      expect_alike(teacher, number + ctrl_h.repeat(count), number + backspace.repeat(count))
+    }
+  }
+}
+
+test "anywhere, a paste that's blank or has anything else in it does nothing" (seed: u32) {
+  var rng = random.new(seed), teacher = Teacher.at_work(seed)
+  others = ["q", "y", "u", "r", "e", "_", "é", "\u{a0}", "\t", " 1 1", "\n1\n1", "\x03", "\x7f"]
+  for keys in ["", "f", "e1.\r", "q"] {
+    teacher.press(keys)
+    other = others[rng.below(others.size)]
+    number = draw_number(edit rng)
+    for text in [other, number + other, other + number, "", " \r\n"] {
+      expect_alike(teacher, pasted(text), "")
+    }
+  }
+}

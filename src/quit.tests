@@ -1,5 +1,4 @@
 // Quitting, as the class sees it on a standard terminal.
-import random
 import ./board { Board }
 import ./classroom { Teacher, down, escape, left, right, up }
 import ./flow { Flow }
@@ -56,35 +55,6 @@ test "going back keeps e's question, the amount and the help" {
   expect teacher.screen == help and not teacher.session.has_quit()
 }
 
-const moves: List<Text> = [
-  "g\r",
-  "f\r",
-  "g1\r",
-  "e1\r",
-  "e7\r",
-  "r",
-  "o",
-  "u",
-  "n",
-  "p",
-  "a",
-  "g",
-  "g2",
-  "e",
-  "e7",
-  "?",
-  right,
-  escape,
-]
-
-// A class that's anywhere in its work, apart from having pressed q.
-fn teacher_at_work(seed: u32) -> Teacher {
-  var rng = random.new(seed), teacher = Teacher.built_in()
-  teacher.press("")
-  for _ in 0..rng.below(8) { teacher.press(moves[rng.below(moves.size)]) }
-  teacher
-}
-
 // Every key that's sent as one byte, apart from Ctrl-C, and some of each other kind.
 fn all_keys() -> List<Text> {
   bytes = List.filled_by(128, code => "{Char(u8(code))}").filter(key => key != "\x03")
@@ -103,7 +73,7 @@ fn past_of(take board: Board) -> List<(Flow, List<Frozen<Entry>>)> {
 }
 
 test "no single key but u or Ctrl-C loses a push or a change for good" (seed: u32) {
-  start = teacher_at_work(seed)
+  start = Teacher.at_work(seed)
   pasts = start.app.boards.map(board => past_of(board))
   for key in all_keys().filter(key => key != "u") {
     var teacher = copy start
@@ -116,7 +86,7 @@ test "no single key but u or Ctrl-C loses a push or a change for good" (seed: u3
 }
 
 test "any key but y only closes the question" (seed: u32) {
-  var before = teacher_at_work(seed)
+  var before = Teacher.at_work(seed)
   if before.app.board().is_playing { before.press("a") }
   var asked = copy before
   asked.press("q")
