@@ -26,6 +26,7 @@ None.
 - A path never visits a junction twice, and stops at the sink.
 - Once the path reaches the sink, digits type an amount, which pauses automatic play and leaves the panes where they were scrolled to. Short of the sink, digits do nothing at all.
 - The five marks are typed, shown, deleted and forgotten just as digits are. A number that has one is refused for that, before any other reason.
+- Only plain spaces, CRs and LFs are dropped from around a paste, so one with a tab does nothing. A blank paste does nothing either, and no paste answers or closes q's question.
 - If the amount has a mark, is 0, or is more than the path has room for, the words say so as soon as it's typed. Enter and Space then push nothing, and keep the path and what's typed.
 - Zeros in front of an amount don't alter it, but each is a digit for Backspace to delete.
 - An amount is forgotten by its push, by a change of capacity, and by ←, Esc, g, f, a, u, r and o, even if that key has nothing else to do. ↑, ↓, → and scrolling keep it.

@@ -8,6 +8,10 @@ pub const symbols = "0123456789.,-+/"
 // All or part of a typed number.
 pub type Numeral = Text where not it.is_empty() and it.bytes.all(symbol => symbols.has(symbol))
 
+const margin = ascii_set(" \r\n")
+
+pub fn from_paste(text: Str) -> Numeral? { Numeral.of(text.trim_chars(margin)) }
+
 pub fn has_mark(typed: Str) -> Bool {
   claim result == any symbol in typed.bytes { not ('0' <= symbol <= '9') }
 

@@ -1,6 +1,6 @@
 // Quitting, as the class sees it on a standard terminal.
 import ./board { Board }
-import ./classroom { Teacher, down, escape, left, right, up }
+import ./classroom { Teacher, down, escape, left, pasted, right, up }
 import ./flow { Flow }
 import ./run { Entry }
 import ./sight
@@ -99,6 +99,14 @@ test "any key but y only closes the question" (seed: u32) {
     expect after.screen == before.screen and after.app == before.app
     expect not after.session.has_quit()
   }
+}
+
+test "a paste isn't a key, so it doesn't answer the question" {
+  var teacher = Teacher.built_in()
+  teacher.press("g\rfq")
+  (screen, app) = (copy teacher.screen, copy teacher.app)
+  teacher.press(pasted(each("y", "1")))
+  expect teacher.is_asked() and teacher.screen == screen and teacher.app == app
 }
 
 test "q pauses automatic play, which stays paused" {

@@ -31,7 +31,6 @@ const bindings: List<(Key, Command)> = [
 const question_bindings: List<(Key, Reply)> = [
   (:up, :previous_pipe),
   (:down, :next_pipe),
-  (:backspace, :erase),
   (:escape, :cancel),
   (:enter, :confirm),
 ]
@@ -117,7 +116,7 @@ fn take_commands(edit board: Board) {
   }
 
   on_typing(more => board.type_amount(more))
-  if ui.is_pressed(:backspace) { board.erase() }
+  if is_backspace_pressed() { board.erase() }
   if ui.is_pressed(:char('e')) { board.ask() }
 }
 
@@ -127,12 +126,24 @@ fn take_replies(edit board: Board) {
   }
 
   on_typing(more => board.answer(:text(more)))
+  if is_backspace_pressed() { board.answer(:erase) }
+}
+
+// Some terminals send it as Ctrl-H.
+fn is_backspace_pressed() -> Bool {
+  ui.is_pressed(:backspace) or ui.is_pressed(:char('h'), mods: :ctrl)
 }
 
 fn on_typing(handle: fn(Numeral)) {
   for symbol in numeral.symbols.chars {
     if ui.is_pressed(:char(symbol)) { handle("{symbol}") }
   }
+
+  ui.on_event(event => {
+    :paste(text) = event else return false
+    if numeral.from_paste(text) is some(more) { handle(more) }
+    true
+  })
 }
 
 fn header(app: App) {

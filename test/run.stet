@@ -85,6 +85,13 @@ fn main() {
     ("\x7f\x7f5\r", "1. Narrowed S→T from 30 to 5"),
   ])
 
+  // A paste can be far longer than anything that's typed.
+  paste = "\x1b[200~{"0".repeat(100_000)}127\r\x1b[201~"
+  play("S -> T 30", [
+    ("g{paste}\x08\r", "1. +12 along S → T"),
+    ("e{paste}\x08\r", "2. Narrowed S→T from 30 to 12"),
+  ])
+
   finish = "f\r".repeat(100)
   play(large_network(), [("g\r", "Flow from S to T: 1"), (finish, "The flow is 100 and")])
 
