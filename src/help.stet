@@ -1,5 +1,7 @@
 // The dialog that explains the picture and the keys.
 import extra/term_ui as ui
+import ./app { App }
+import ./quit
 
 const explanation = """
   Bars are junctions, and lines are pipes. Find paths in the spare pane.
@@ -26,11 +28,13 @@ const explanation = """
   q            quit, asking first if there's anything to undo
   """
 
-pub fn show(edit is_open: Bool) {
+pub fn show(edit app: App) {
   ui.dialog("help", "Help (Esc closes)", width: :fixed(78), () => {
     ui.text(explanation)
     if ui.is_pressed(:escape) or ui.is_pressed(:enter) or ui.is_pressed(:char('?')) {
-      is_open = false
+      app.is_help_open = false
     }
+
+    if ui.is_pressed(:char('q')) { quit.ask_or_quit(edit app) }
   })
 }

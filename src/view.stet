@@ -79,13 +79,14 @@ pub fn show(edit app: App) {
 
   header(app)
   ui.component("lesson {app.current}", () => lesson_view(edit app.board()))
+  if ui.is_pressed(:char('q')) { quit.ask_or_quit(edit app) }
   if ui.is_pressed(:char('?')) {
     app.board().pause()
     app.is_help_open = true
   }
 
-  if app.is_help_open { help.show(edit app.is_help_open) }
-  quit.show(edit app)
+  if app.is_help_open { help.show(edit app) }
+  if app.is_asking_to_quit { quit.show_question(edit app.is_asking_to_quit) }
 }
 
 fn lesson_view(edit board: Board) {
