@@ -125,6 +125,7 @@ fn lose_excess(edit flow: Flow, pipe: Size, capacity: Amount, is_near: [Bool]) {
   claim every index, amount in flow.amounts { amount <= (old flow).amounts[index] }
 
   while flow.amounts[pipe] > capacity {
+    // Each unit that's taken out of the pipe is lost from the total.
     invariant old flow.total - flow.total == (old flow).amounts[pipe] - flow.amounts[pipe]
 
     path = way_back_through(flow, pipe, is_near)
