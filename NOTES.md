@@ -30,7 +30,7 @@ None.
 - If the amount has a mark, is 0, or is more than the path has room for, the words say so as soon as it's typed. Enter and Space then push nothing, and keep the path and what's typed.
 - Zeros in front of an amount don't alter it, but each is a digit for Backspace to delete.
 - An amount is forgotten by its push, by a change of capacity, and by ←, Esc, g, f, a, u, r and o, even if that key has nothing else to do. ↑, ↓, → and scrolling keep it.
-- An amount waits while the help, e's question or another network is shown, and keys pressed there don't touch it. A question that closes with no change keeps it.
+- An amount waits while the help, either question or another network is shown, and keys pressed there don't touch it. e's question keeps it if that closes with no change.
 - If several cuts limit the total equally, the one shown is the one nearest the source.
 - The cut's pipes are clear without color. Its two sides needn't be, and a junction whose bar is too short for a █ or a ▒ shows its side only by color.
 - A network's size has no limit. Each push or change keeps a copy of the network for undo, so 2,000 pushes through 2,000 pipes take 130 MB, which r and o don't free. A change reroutes all of its excess at one key, so thousands of detours through 10,000 pipes hold the screen still for about half a minute.
@@ -52,7 +52,7 @@ None.
 - Each network keeps its run and its changes while another is shown. Nothing is saved at the end.
 - The same file is always laid out in the same way. A change keeps the order of the junctions and pipes, though the gaps grow or shrink to fit the numbers. So on 80 columns, a capacity of two digits makes lesson 2 or 4 scroll.
 - e's question starts at the first red pipe, or else at pipe 1, counting in the file's order. With no pipes, e does nothing.
-- While the question is open, it takes the place of the path or the verdict, the line of keys gives its keys, and no next step is highlighted. Only its own keys, scrolling, help and quitting work.
+- While e's question is open, it takes the place of the path or the verdict, the line of keys gives its keys, and no next step is highlighted. Only its own keys, scrolling, help and quitting work.
 - Going to another pipe wraps around, clears what's typed, and brings that pipe into sight. Both panes draw it in reverse video, with its numbers in brackets, as in `[4/4]`.
 - Enter with nothing typed, or with the same capacity, closes the question as Esc does. Zeros in front of a number are ignored.
 - If the capacities would add up to more than a file's may, Enter says `That capacity is too large.`, and keeps what's typed. For a mark, it says `Type a whole number, in digits alone.` in the same way. The message stays until that's edited, or the pipe is left.

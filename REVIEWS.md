@@ -45,3 +45,6 @@ These go on from the nine above, which are still open. Each was seen, and the wo
 13. **Should a matching be drawn in two columns?** With five people who can each do all of five jobs, the jobs are spread over several columns, and pipes cross bars. Lesson 3 does get two columns.
 14. **Should letters work with Caps Lock on?** G, F, U, E and Q do nothing, and nothing says why.
 15. **Should piped input get a clearer refusal?** On a terminal, `echo g | tmp/main` says `can't use the terminal: the path or the operation is invalid`.
+
+## The owner's answers, 2027-01-07
+Points 3, 6, 10 and 11 are fixed, and so are the paste and Ctrl-H in point 7. The other points stay as built.
