@@ -118,7 +118,7 @@ fn Student.expect_the_file(self, screen: Screen) {
   expect screen.header.contains("(changed)") == (@network != @file)
 }
 
-// Rules 1, 2 and 12.
+// Rules 1 and 2.
 fn Student.expect_a_flow(self, screen: Screen) {
   for pipe in screen.pipes {
     expect 0 <= pipe.amount <= pipe.capacity
@@ -250,7 +250,7 @@ fn amount_for(route: [Arrow], typed: Str) -> Int? {
 }
 
 // A push sends what was typed, or else what the narrowest heavy arrow offered, along all of them,
-// as the words promised. Rules 13 and 14.
+// as the words promised. Rule 11.
 fn Student.expect_a_push(self, before: Screen, after: Screen, number: Int, typed: Str) {
   route = before.route(@source())
   amount = amount_for(route, typed) else panic("it should have been refused")
@@ -303,7 +303,7 @@ fn Student.change_a_pipe(
   @expect_network(changed)
   after = @press("{capacity}\r")
 
-  // Rules 10 and 11.
+  // Rules 9 and 10.
   (total_before, total) = (before.net_sent(@source()), after.net_sent(@source()))
   expect total == min(total_before, @best)
   (excess, lost) = (max(amount - capacity, 0), total_before - total)
