@@ -1,18 +1,13 @@
 // Quitting, as the class sees it on a standard terminal.
 import ./board { Board }
-import ./classroom { Teacher, down, escape, left, pasted, right, up }
+import ./classroom { Teacher, down, escape, left, page_down, page_up, pasted, right, up }
 import ./flow { Flow }
 import ./run { Entry }
 import ./sight
 
 const words = "Quit, and lose all your work? y quits, and any other key goes back."
 
-const page_up = "\x1b[5~"
-const page_down = "\x1b[6~"
-
-fn Teacher.is_asked(self) -> Bool {
-  not @session.has_quit() and @lines().any(line => line.contains(words))
-}
+fn Teacher.is_asked(self) -> Bool { not @session.has_quit() and @shows(words) }
 
 test "with nothing to undo, q quits at once" {
   var teacher = Teacher.built_in()
@@ -115,7 +110,7 @@ test "q pauses automatic play, which stays paused" {
   expect teacher.is_asked() and not teacher.header().contains("Playing")
   for keys in ["", "a"] {
     teacher.press(keys)
-    for _ in 0..2 { teacher.wait_a_beat() }
+    teacher.wait_beats(2)
     expect teacher.has_total(3) and not teacher.header().contains("Playing")
   }
 }
@@ -140,6 +135,6 @@ test "on a small screen, the whole question can be read" {
   var teacher =
     Teacher.with_file("source S / sink T / S -> T 4", (each(30, 80, 200), each(5, 7, 12)))
   teacher.press("g\r" + each("", "e", "?") + "q")
-  inside = sight.pane(teacher.screen, "Quit").0.map(row => sight.text_of(row))
+  inside = sight.pane(teacher.screen, "Quit").map(row => sight.text_of(row))
   expect inside.join(" ").words().list().join(" ") == words
 }

@@ -1,25 +1,20 @@
 // Checks the rules in NOTES.md from end to end. A file is loaded and keys are pressed, and all
 // that's known of the run is then read off the screen.
 import random
-import extra/term_ui as ui
-import extra/tui { Frame }
-import ./app { App }
-import ./lesson
+import ./app
+import ./classroom { Teacher, backspace, down, escape, left, right, up }
 import ./network { Network }
 import ./samples { least_cut, random_network }
-import ./sight { Arrow, Grid, Junction }
-import ./view
+import ./sight { Arrow, Junction }
 
 // One pipe, as the two panes show it. `change` is what the last push is said to have added.
 data Shown { flow: Arrow, spare: List<Arrow>, amount: Int, capacity: Int, change: Int }
 
-// `words` is all that's below the panes, in one line, without the scroll bar.
 data Screen { header: Text, junctions: List<Junction>, pipes: List<Shown>, words: Text }
 
-fn Screen.of(grid: Grid) -> Screen {
-  (flow_cells, _) = sight.pane(grid, "Flow / capacity")
-  (spare_cells, below) = sight.pane(grid, "Spare capacity")
-  (flow, spare) = (sight.look_at(flow_cells), sight.look_at(spare_cells))
+fn Screen.of(teacher: Teacher) -> Screen {
+  flow = sight.look_at(sight.pane(teacher.screen, "Flow / capacity"))
+  spare = sight.look_at(sight.pane(teacher.screen, "Spare capacity"))
   expect flow.junctions == spare.junctions
   expect flow.lines.map(line => line.place) == spare.lines.map(line => line.place)
 
@@ -31,19 +26,10 @@ fn Screen.of(grid: Grid) -> Screen {
     pipes.push(Shown { flow: arrow, spare: spare.lines[index].arrows, amount, capacity, change })
   }
 
-  Screen {
-    header: sight.text_of(grid[0]).trim(),
-    junctions: flow.junctions,
-    pipes,
-    words: grid[below..]
-      .map(row => sight.text_of(row))
-      .join(" ")
-      .replace("┃", " ")
-      .words()
-      .list()
-      .join(" "),
-  }
+  Screen { header: teacher.header(), junctions: flow.junctions, pipes, words: teacher.words() }
 }
+
+fn Screen.lists(self, entry: Str) -> Bool { "{@words} ".contains(" {entry} ") }
 
 fn Screen.net_sent(self, name: Str) -> Int {
   @pipes.sum(pipe => if pipe.flow.from == name { pipe.amount } else { 0 })
@@ -53,9 +39,9 @@ fn Screen.net_sent(self, name: Str) -> Int {
 fn is_dashed(arrow: Arrow) -> Bool { arrow.strokes is "╌" | "╍" }
 fn is_heavy(arrow: Arrow) -> Bool { arrow.strokes is "━" | "╍" }
 
-// A student at a terminal, and what the teacher knows of the file that's loaded. `network` has the
+// A student who checks the teacher's screen against the file that's loaded. `network` has the
 // capacities that ought to be shown now, and `best` is the most that they can carry.
-type Student { app: App, session: ui.Session, file: Network, network: Network, best: Int }
+type Student { teacher: Teacher, file: Network, network: Network, best: Int }
 
 fn Student.new(take network: Network, size: (Int, Int)) -> Student {
   names = network.names
@@ -76,10 +62,8 @@ fn Student.new(take network: Network, size: (Int, Int)) -> Student {
     file.add("{names[pipe.from]} -> {names[pipe.to]} {pipe.capacity}\n")
   }
 
-  loaded = App.new([lesson.parse(file, "Test")])
   Student {
-    app: loaded,
-    session: ui.Session.new(size),
+    teacher: Teacher.with_file(file, size),
     best: least_cut(network),
     file: network,
     network,
@@ -94,14 +78,10 @@ fn Student.expect_network(edit self, take network: Network) {
 fn Student.source(self) -> Text { @network.names[@network.source] }
 fn Student.sink(self) -> Text { @network.names[@network.sink] }
 
-fn Student.send(edit self, typed: Str) -> Frame {
-  @session.send_keys(typed)
-  @session.render((edit provider) => with ui.View = edit provider { view.show(edit @app) })
-}
-
 // Returns the screen after a key, which has to keep every rule.
 fn Student.press(edit self, key: Str) -> Screen {
-  screen = Screen.of(sight.cells_of(@send(key)))
+  @teacher.press(key)
+  screen = Screen.of(@teacher)
   @expect_the_file(screen)
   @expect_a_flow(screen)
   @expect_the_end_only_at_a_cut(screen)
@@ -173,25 +153,38 @@ fn expect_true_spare(pipe: Shown) {
   expect pipe.spare.all(arrow => arrow.has_head or arrow.label == "0")
 }
 
-// Up, Down, Right, Left, Esc and the commands. Those that get somewhere come more than once.
+// The keys that get somewhere come more than once.
 const keys: List<Text> = [
-  "\x1b[A", "\x1b[B", "\x1b[B", "\x1b[C", "\x1b[D", "\x1b", "\r", "\r", "\r", "\r", " ", "g", "f",
-  "u", "r",
+  up,
+  down,
+  down,
+  right,
+  left,
+  escape,
+  "\r",
+  "\r",
+  "\r",
+  "\r",
+  " ",
+  "g",
+  "f",
+  "u",
+  "r",
 ]
 
 const keys_with_changes: List<Text> = keys + ["u", "u", "u", "o"]
 
 // The heavy arrows of the spare pane, in the order that they're followed from the source.
 fn Screen.route(self, source: Str) -> List<Arrow> {
-  var left = @pipes.flat_map(pipe => pipe.spare).filter(arrow => is_heavy(arrow))
+  var unused = @pipes.flat_map(pipe => pipe.spare).filter(arrow => is_heavy(arrow))
   var route = List<Arrow>(), tip = Text(source)
-  while left.find_where(arrow => arrow.from == tip) is some(at) {
-    arrow = left.remove(at)
+  while unused.find_where(arrow => arrow.from == tip) is some(at) {
+    arrow = unused.remove(at)
     tip = arrow.to
     route.push(arrow)
   }
 
-  expect left.is_empty()
+  expect unused.is_empty()
   route
 }
 
@@ -264,7 +257,7 @@ fn Student.expect_a_push(self, before: Screen, after: Screen, number: Int, typed
   }
 
   expect before.words.starts_with("Path: {path} Enter pushes {amount}{tag}{taking}.")
-  expect after.words.contains(" {number}. +{amount} along {path}{taking} ")
+  expect after.lists("{number}. +{amount} along {path}{taking}")
 
   // Rule 4.
   expect amount > 0 and after.net_sent(@source()) == before.net_sent(@source()) + amount
@@ -286,7 +279,8 @@ fn Student.change_a_pipe(
   limit: Int,
   number: Int,
 ) -> Screen {
-  asked = @send("e" + "\x1b[B".repeat(rng.below(@network.pipes.size))).text()
+  @teacher.press("e" + down.repeat(rng.below(@network.pipes.size)))
+  asked = @teacher.words()
   question = asked.cut_text("What if? Pipe ").1 else panic("there's no question")
   [place, "of", _, name, "carries", carried, "of", was, ..] =
     question.words().list() else panic("it reads {question}")
@@ -309,9 +303,7 @@ fn Student.change_a_pipe(
   (excess, lost) = (max(amount - capacity, 0), total_before - total)
   verb = if capacity < pipe.capacity { "Narrowed" } else { "Widened" }
   counts = if excess > 0 { ": {excess - lost} rerouted, {lost} lost" } else { "" }
-  expect after.words.contains(
-    " {number}. {verb} {pipe_name} from {pipe.capacity} to {capacity}{counts} "
-  )
+  expect after.lists("{number}. {verb} {pipe_name} from {pipe.capacity} to {capacity}{counts}")
 
   expect after.route(@source()).is_empty()
   for at, shown in after.pipes {
@@ -340,7 +332,7 @@ fn Student.type_a_number(
   typed.add(digits)
   deleted = if rng.below(3) == 0 { 1 + rng.below(typed.size) } else { 0 }
   typed.truncate(typed.size - deleted)
-  after = @press(digits + "\x7f".repeat(deleted))
+  after = @press(digits + backspace.repeat(deleted))
   expect after.pipes == before.pipes
   after
 }
@@ -405,7 +397,7 @@ fn Student.play(edit self, seed: u32, limit: Int? = none, types_amounts: Bool = 
       else => {}
     }
 
-    if key is "\x1b[D" | "\x1b" | "g" | "f" | "u" | "r" | "o" { typed = "" }
+    if [left, escape, "g", "f", "u", "r", "o"].has(key) { typed = "" }
     expect next.words.contains("(typed)") == not typed.is_empty()
     expect next.labels() == stages.last()?.labels
     screen = next

@@ -24,8 +24,8 @@ pub fn cells_of(frame: Frame) -> Grid {
 
 pub fn text_of(cells: [Cell]) -> Text { cells.map(cell => cell.text).join("") }
 
-// The cells inside the border that has this title, and the number of the row below that border.
-pub fn pane(grid: Grid, title: Str) -> (Grid, Int) {
+// The cells inside the border that has this title.
+pub fn pane(grid: Grid, title: Str) -> Grid {
   for top, cells in grid {
     for left in 0..cells.size {
       if cells[left].text != "╭" { continue }
@@ -33,10 +33,7 @@ pub fn pane(grid: Grid, title: Str) -> (Grid, Int) {
       if not text_of(cells[left..left + width]).contains(" {title}") { continue }
 
       height = grid[top..].find_where(row => row[left].text == "╰") else panic("a pane has no end")
-      return (
-        grid[top + 1..top + height].map(row => copy row[left + 1..left + width]),
-        top + height + 1,
-      )
+      return grid[top + 1..top + height].map(row => copy row[left + 1..left + width])
     }
   }
 

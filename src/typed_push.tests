@@ -1,5 +1,5 @@
 // Typing the amount of a push, as the class sees it on a standard terminal.
-import ./classroom { Teacher, backspace, down, escape, left, right, up }
+import ./classroom { Teacher, backspace, down, escape, left, page_down, page_up, right, up }
 
 test "Enter pushes just the amount that's typed, and u undoes that" {
   var teacher = Teacher.built_in()
@@ -54,7 +54,7 @@ test "g, u, Left and a forget the amount" {
   }
 
   teacher.press("1a")
-  teacher.wait_a_beat()
+  teacher.wait_beats(1)
   expect teacher.has_total(3)
 }
 
@@ -70,7 +70,7 @@ test "keys that have nothing to do at the sink keep the amount" {
   var teacher = Teacher.built_in()
   teacher.press("g2")
   typed = copy teacher.screen
-  for key in [up, down, right, "h", "j", "k", "l", "\x1b[5~", "\x1b[6~", "*", "=", "x"] {
+  for key in [up, down, right, "h", "j", "k", "l", page_up, page_down, "*", "=", "x"] {
     teacher.press(key)
     expect teacher.screen == typed
   }
@@ -108,14 +108,14 @@ test "keys that are pressed there don't touch it" {
 test "typing pauses automatic play, which can go on after the push" {
   var teacher = Teacher.built_in()
   teacher.press("a")
-  teacher.wait_a_beat()
+  teacher.wait_beats(1)
   teacher.press("2")
-  teacher.wait_a_beat()
+  teacher.wait_beats(1)
   expect teacher.says("Enter pushes 2 (typed).") and not teacher.header().contains("Playing")
 
   teacher.press("\ra")
   for total in [2, 3, 3, 4, 4, 5] {
-    teacher.wait_a_beat()
+    teacher.wait_beats(1)
     expect teacher.has_total(total)
   }
 }
@@ -183,14 +183,14 @@ test "on a small screen, the amount and its refusal stay in sight" {
     ("3", "Enter can't push 123 (typed): this path only has room for 25."),
   ] {
     teacher.press(keys)
-    expect teacher.lines().join(" ").replace("┃", " ").words().list().join(" ").contains(words)
+    expect teacher.says(words)
   }
 }
 
 test "typing leaves the panes where they were scrolled to" {
   var teacher = Teacher.with_file("source S / sink T{" / S -> T 20".repeat(40)} / S -> T 19")
   teacher.press(right + "j".repeat(20) + "15" + backspace)
-  expect teacher.lines().any(line => line.contains(" 0/19 ")) and teacher.says("pushes 1 (typed)")
+  expect teacher.shows(" 0/19 ") and teacher.says("pushes 1 (typed)")
 }
 
 test "a worked exercise can be followed push for push" {

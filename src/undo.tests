@@ -84,7 +84,7 @@ test "automatic play goes only by the pushes in the list" {
   expect teacher.says("2. +2 along S → B ⇢ A → T, taking 2 back from A→B")
   for (keys, path) in [("ra", "Path: S → A → B → T"), ("ua", "Path: S → T")] {
     teacher.press(keys)
-    teacher.wait_a_beat()
+    teacher.wait_beats(1)
     expect teacher.below()[0] == path
   }
 }
@@ -93,6 +93,6 @@ test "the help says what u undoes, and still gives the keys that scroll" {
   var teacher = Teacher.built_in()
   teacher.press("?")
   for words in ["u            undo the last push, change, r or o", "PgDn scroll the words below)"] {
-    expect teacher.lines().any(line => line.contains(words))
+    expect teacher.shows(words)
   }
 }

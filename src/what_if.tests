@@ -1,6 +1,6 @@
 // Changing a capacity, as the class sees it on a standard terminal.
 import random
-import ./classroom { Teacher, backspace, down, escape, right, up }
+import ./classroom { Teacher, backspace, down, escape, left, right, up }
 import ./network { Network, Pipe }
 import ./samples { random_network }
 import ./sight
@@ -139,7 +139,7 @@ test "other keys do nothing while the question is open, and it can be closed wit
   expect teacher.lines()[23] == "↑↓ pipe 0-9 capacity Enter change Esc cancel ? help q quit"
   teacher.press(escape)
   teacher.press("e7" + down)
-  for key in ["g", "u", "r", "o", "n", "p", "f", "a", "e", " ", "*", right, "\x1b[D", backspace] {
+  for key in ["g", "u", "r", "o", "n", "p", "f", "a", "e", " ", "*", right, left, backspace] {
     teacher.press(key)
     expect teacher.screen == asking
   }
@@ -190,7 +190,7 @@ test "e pauses automatic play, and the help and quitting work meanwhile" {
   expect not teacher.header().contains("Playing")
   teacher.session.advance(10s)
   teacher.press("?5")
-  expect teacher.lines().any(line => line.contains("Bars are junctions"))
+  expect teacher.shows("Bars are junctions")
   teacher.press(each(escape, "\r"))
   expect teacher.screen == asking
   teacher.press("q")
@@ -204,14 +204,13 @@ test "automatic play stays greedy after a change that took flow back" {
   teacher.press("g\re" + down + "0\re" + down + "9\r")
   expect teacher.says("Narrowed S→A from 9 to 0: 1 rerouted, 8 lost")
   teacher.press("e5\ra")  // S → T is now the shortest path, but not the widest.
-  teacher.session.advance(1500ms)
-  teacher.press("")
+  teacher.wait_beats(1)
   expect teacher.says("Path: S → A → T Enter pushes 9.")
 }
 
 // What a pane shows in brackets, going by its characters alone.
 fn Teacher.marks(self, title: Str) -> List<Text> {
-  text = sight.pane(@screen, title).0.map(row => sight.text_of(row)).join("")
+  text = sight.pane(@screen, title).map(row => sight.text_of(row)).join("")
   text.split('[').list()[1..].map(rest => Text(rest.cut(']').0))
 }
 
@@ -254,18 +253,18 @@ test "a marked pipe is the only one that's highlighted, and still shows that it'
   var teacher = Teacher.built_in()
   teacher.press(keys)
   for title in ["Flow / capacity", "Spare capacity"] {
-    rows = sight.pane(teacher.screen, title).0
+    rows = sight.pane(teacher.screen, title)
     expect rows.count(row => row.any(cell => cell.style.reverse and not cell.is_name())) == 1
   }
 
-  expect teacher.lines().any(line => line.contains("{strokes}{label}{strokes}"))
+  expect teacher.shows("{strokes}{label}{strokes}")
 }
 
 test "the panes can be scrolled while the question is open, and typing leaves them there" {
   pipes = List.filled_by(40, i => Pipe { from: 0, to: 1, capacity: 10 + i })
   var teacher = Teacher.with_network(Network { names: ["S", "T"], pipes, source: 0, sink: 1 })
   teacher.press("e" + "j".repeat(20) + "5")
-  expect teacher.lines().any(line => line.contains(" 0/49 "))
+  expect teacher.shows(" 0/49 ")
   expect teacher.says("Pipe 1 of 40, S→T, carries 0 of 10. New capacity: 5")
 }
 
@@ -273,7 +272,7 @@ test "on a small screen, what's typed and its refusal stay in sight" {
   size = (each(30, 80, 200), each(7, 11, 12, 14))
   var teacher = Teacher.with_file("source S / sink T / S -> T 4 / S -> T 3", size)
   teacher.press("g\rg\re9223372036854775805")
-  expect teacher.lines().any(line => line.contains("9223372036854775805"))
+  expect teacher.shows("9223372036854775805")
   teacher.press("\r")
-  expect teacher.lines().any(line => line.contains("That capacity is too large."))
+  expect teacher.shows("That capacity is too large.")
 }
