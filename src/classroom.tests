@@ -99,8 +99,10 @@ pub fn Teacher.lines(self) -> List<Text> { @screen.map(row => Text(sight.text_of
 
 pub fn Teacher.header(self) -> Text { @lines()[0] }
 
-// The whole screen, with the spaces around each line.
-pub fn Teacher.text(self) -> Text { @screen.map(row => sight.text_of(row)).join("\n") }
+// The whole screen, with each line still indented.
+pub fn Teacher.text(self) -> Text {
+  @screen.map(row => Text(sight.text_of(row).trim_end())).join("\n")
+}
 
 pub fn Teacher.shows(self, text: Str) -> Bool { @text().contains(text) }
 
