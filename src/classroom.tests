@@ -3,8 +3,10 @@
 import random
 import extra/term_ui as ui
 import ./app { App }
+import ./board { Board }
 import ./lesson { Lesson }
 import ./network { Network }
+import ./samples { trap }
 import ./sight
 import ./view
 
@@ -17,6 +19,8 @@ pub const page_down = "\x1b[6~"
 pub const escape = "\x1b"
 pub const backspace = "\x7f"
 pub const ctrl_h = "\x08"
+
+pub const quit_warning = "Quit, and lose all your work? y quits, and any other key goes back."
 
 // What a terminal sends when this text is pasted.
 pub fn pasted(text: Str) -> Text { "\x1b[200~{text}\x1b[201~" }
@@ -125,6 +129,8 @@ pub fn Teacher.has_total(self, total: Int) -> Bool { @header().ends_with(": {tot
 
 pub fn Teacher.is_changed(self) -> Bool { @header().contains("(changed)") }
 
+pub fn Teacher.is_asked_to_quit(self) -> Bool { not @session.has_quit() and @shows(quit_warning) }
+
 pub fn Teacher.says(self, words: Str) -> Bool { @words().contains(words) }
 
 pub fn Teacher.is_over_at(self, total: Int, cut: Str) -> Bool {
@@ -141,3 +147,10 @@ pub fn Teacher.flows(self) -> List<Text> {
 }
 
 pub fn Teacher.changed_flows(self) -> List<Text> { @flows().filter(flow => flow.count(" ") > 1) }
+
+// The greedy trap's board, once these keys have been pressed.
+pub fn trap_after(keys: Str) -> Board {
+  var teacher = Teacher.with_network(trap())
+  teacher.press(keys)
+  teacher.app.board()
+}

@@ -1,13 +1,11 @@
 // Quitting, as the class sees it on a standard terminal.
 import ./board { Board }
-import ./classroom { Teacher, down, escape, left, page_down, page_up, pasted, right, up }
+import ./classroom {
+  Teacher, down, escape, left, page_down, page_up, pasted, quit_warning, right, up,
+}
 import ./flow { Flow }
 import ./run { Entry }
 import ./sight
-
-const words = "Quit, and lose all your work? y quits, and any other key goes back."
-
-fn Teacher.is_asked(self) -> Bool { not @session.has_quit() and @shows(words) }
 
 test "with nothing to undo, q quits at once" {
   var teacher = Teacher.built_in()
@@ -18,7 +16,7 @@ test "with nothing to undo, q quits at once" {
 test "if any network has something to undo, q asks, and y quits" {
   var teacher = Teacher.built_in()
   teacher.press(each("g\r", "g\rr", "e4\ro", "g\rn", "g\re", "g\r?") + "q")
-  expect teacher.is_asked()
+  expect teacher.is_asked_to_quit()
   teacher.press("y")
   expect teacher.session.has_quit()
 }
@@ -26,16 +24,16 @@ test "if any network has something to undo, q asks, and y quits" {
 test "n only closes the question" {
   var teacher = Teacher.built_in()
   teacher.press("g\rnqn")
-  expect not teacher.session.has_quit() and not teacher.is_asked()
+  expect not teacher.session.has_quit() and not teacher.is_asked_to_quit()
   expect teacher.header().starts_with("2/4")
 }
 
 test "going back keeps e's question, the amount and the help" {
   var teacher = Teacher.built_in()
   teacher.press("g\rf1e7q")
-  expect teacher.is_asked()
+  expect teacher.is_asked_to_quit()
   teacher.press(escape)
-  expect teacher.below()[0].ends_with("New capacity: 7") and not teacher.is_asked()
+  expect teacher.below()[0].ends_with("New capacity: 7") and not teacher.is_asked_to_quit()
 
   for keys in [escape, "q\r", "qq"] {
     teacher.press(keys)
@@ -45,7 +43,7 @@ test "going back keeps e's question, the amount and the help" {
   teacher.press("?")
   help = copy teacher.screen
   teacher.press("q")
-  expect teacher.is_asked()
+  expect teacher.is_asked_to_quit()
   teacher.press(escape)
   expect teacher.screen == help and not teacher.session.has_quit()
 }
@@ -87,7 +85,7 @@ test "any key but y only closes the question" (seed: u32) {
   asked.press("q")
   if asked.session.has_quit() { return }
 
-  expect asked.is_asked()
+  expect asked.is_asked_to_quit()
   for key in all_keys().filter(key => key != "y") {
     var after = copy asked
     after.press(key)
@@ -101,18 +99,7 @@ test "a paste isn't a key, so it doesn't answer the question" {
   teacher.press("g\rfq")
   (screen, app) = (copy teacher.screen, copy teacher.app)
   teacher.press(pasted(each("y", "1")))
-  expect teacher.is_asked() and teacher.screen == screen and teacher.app == app
-}
-
-test "q pauses automatic play, which stays paused" {
-  var teacher = Teacher.built_in()
-  teacher.press("g\raq")
-  expect teacher.is_asked() and not teacher.header().contains("Playing")
-  for keys in ["", "a"] {
-    teacher.press(keys)
-    teacher.wait_beats(2)
-    expect teacher.has_total(3) and not teacher.header().contains("Playing")
-  }
+  expect teacher.is_asked_to_quit() and teacher.screen == screen and teacher.app == app
 }
 
 test "going back leaves the panes, the list and the help where they were scrolled to" {
@@ -136,5 +123,5 @@ test "on a small screen, the whole question can be read" {
     Teacher.with_file("source S / sink T / S -> T 4", (each(30, 80, 200), each(5, 7, 12)))
   teacher.press("g\r" + each("", "e", "?") + "q")
   inside = sight.pane(teacher.screen, "Quit").map(row => sight.text_of(row))
-  expect inside.join(" ").words().list().join(" ") == words
+  expect inside.join(" ").words().list().join(" ") == quit_warning
 }

@@ -105,21 +105,6 @@ test "keys that are pressed there don't touch it" {
   }
 }
 
-test "typing pauses automatic play, which can go on after the push" {
-  var teacher = Teacher.built_in()
-  teacher.press("a")
-  teacher.wait_beats(1)
-  teacher.press("2")
-  teacher.wait_beats(1)
-  expect teacher.says("Enter pushes 2 (typed).") and not teacher.header().contains("Playing")
-
-  teacher.press("\ra")
-  for total in [2, 3, 3, 4, 4, 5] {
-    teacher.wait_beats(1)
-    expect teacher.has_total(total)
-  }
-}
-
 test "an amount that's 0 or doesn't fit is refused, and can be mended" {
   (digits, reason) = each(
     ("0", "a push has to send at least 1"),
@@ -214,16 +199,4 @@ test "a worked exercise can be followed push for push" {
   teacher.press("f\r")
   expect teacher.below().last() == "5. +4 along S → B ⇢ C → T, taking 4 back from C→B"
   expect teacher.is_over_at(23, "A→C 12 + D→C 7 + D→T 4")
-}
-
-test "the help gives the digits and Backspace, and all of it is in sight" {
-  var teacher = Teacher.built_in()
-  teacher.press("?")
-  lines = teacher.lines()
-  for words in ["0-9          type the amount", "Backspace    delete a digit"] {
-    expect lines.any(line => line.contains(words))
-  }
-
-  expect lines[0].contains("╭ Help (Esc closes)") and lines[1].contains("Bars are junctions")
-  expect lines[22].contains("q            quit") and lines[23].contains("╰──")
 }

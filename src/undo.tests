@@ -71,28 +71,3 @@ test "each network undoes its own r" {
   teacher.press("pu")
   expect teacher.has_total(3)
 }
-
-test "automatic play goes only by the pushes in the list" {
-  var teacher = Teacher.with_file(
-    "source S / sink T / junctions A B / S -> A 9 / S -> B 6 / A -> B 9 / A -> T 6 / B -> T 9"
-      + " / S -> T 1"  // This is the shortest path, and never the widest.
-  )
-
-  teacher.press("g5\r")
-  teacher.choose(["B", "A", "T"])
-  teacher.press("2\r")
-  expect teacher.says("2. +2 along S → B ⇢ A → T, taking 2 back from A→B")
-  for (keys, path) in [("ra", "Path: S → A → B → T"), ("ua", "Path: S → T")] {
-    teacher.press(keys)
-    teacher.wait_beats(1)
-    expect teacher.below()[0] == path
-  }
-}
-
-test "the help says what u undoes, and still gives the keys that scroll" {
-  var teacher = Teacher.built_in()
-  teacher.press("?")
-  for words in ["u            undo the last push, change, r or o", "PgDn scroll the words below)"] {
-    expect teacher.shows(words)
-  }
-}

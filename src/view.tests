@@ -1,34 +1,30 @@
 import random
 import ./app { built_in_lessons }
-import ./classroom { Teacher, backspace, down, escape, left, page_down, page_up, right, up }
+import ./classroom {
+  Teacher, backspace, down, escape, left, page_down, page_up, right, trap_after, up,
+}
 import ./network { Network, Pipe }
 import ./samples { Sketch, back, forward, least_cut, random_network, trap }
 import ./sight
 
-fn after(keys: Str) -> Board {
-  var teacher = Teacher.with_network(trap())
-  teacher.press(keys)
-  teacher.app.board()
-}
-
 test "Up and Down go through the choices as they're drawn, and wrap around" {
-  expect after("").chosen() == forward(0)
-  expect after(down).chosen() == forward(1) and after(up).chosen() == forward(1)
-  expect after(down + down).chosen() == forward(0)
-  expect after(right).choices() == [forward(3), forward(2)]
+  expect trap_after("").chosen() == forward(0)
+  expect trap_after(down).chosen() == forward(1) and trap_after(up).chosen() == forward(1)
+  expect trap_after(down + down).chosen() == forward(0)
+  expect trap_after(right).choices() == [forward(3), forward(2)]
 }
 
 test "Right follows the chosen step, Left retraces it, and Esc starts again" {
-  expect after(right + down + right).run.route == [forward(0), forward(2)]
-  expect after(right + down + right + left).chosen() == forward(2)
-  expect after(right + down + right + escape).run.route.is_empty()
-  expect after(left).run == after("").run
+  expect trap_after(right + down + right).run.route == [forward(0), forward(2)]
+  expect trap_after(right + down + right + left).chosen() == forward(2)
+  expect trap_after(right + down + right + escape).run.route.is_empty()
+  expect trap_after(left).run == trap_after("").run
 }
 
 test "only Enter or Space pushes, and only at the sink" {
-  expect after(right.repeat(5)).run.flow.total == 0
-  expect after("\r\r").run.flow.total == 0
-  expect after("\r\r" + each("\r", " ")).run.flow.total == 2
+  expect trap_after(right.repeat(5)).run.flow.total == 0
+  expect trap_after("\r\r").run.flow.total == 0
+  expect trap_after("\r\r" + each("\r", " ")).run.flow.total == 2
 }
 
 test "a student can take back what greed chose" {
@@ -50,12 +46,12 @@ test "the chosen step is highlighted" {
 }
 
 test "nothing can be pushed once the run is over" {
-  expect after("g\rf\r" + "g\rf\r\r\r" + right).run == after("g\rf\r").run
+  expect trap_after("g\rf\r" + "g\rf\r\r\r" + right).run == trap_after("g\rf\r").run
 }
 
 test "u undoes a push, and r undoes them all" {
-  expect after("g\rf\ru").run == after("g\r").run
-  expect after("g\rf\rr").run == after("").run
+  expect trap_after("g\rf\ru").run == trap_after("g\r").run
+  expect trap_after("g\rf\rr").run == trap_after("").run
 }
 
 test "the note and the pushes are listed" {
@@ -151,79 +147,6 @@ test "any keys work on a screen of any size" (sketch: Sketch, size: (u8, u8), pi
     teacher.press("")
     expect teacher.screen.size == rows and teacher.screen.all(row => row.size == columns)
   }
-}
-
-test "a plays the run: greed first, then taking back, and it stops at the cut" {
-  var teacher = Teacher.with_network(trap())
-  teacher.press("a")
-  expect teacher.shows("Playing")
-  teacher.wait_beats(1)
-  expect teacher.app.board().run == after("g").run
-  teacher.wait_beats(3)
-  expect teacher.app.board().run == after("g\rf\r").run
-  teacher.press(each("", "a"))
-  expect not teacher.shows("Playing")
-}
-
-test "a keeps to the widest path for as long as there is one, though another is shorter" {
-  pipes: List<Pipe> = [
-    Pipe { from: 0, to: 1, capacity: 1 },
-    Pipe { from: 0, to: 2, capacity: 9 },
-    Pipe { from: 2, to: 1, capacity: 5 },
-    Pipe { from: 2, to: 1, capacity: 4 },
-  ]
-
-  var teacher = Teacher.with_network(Network { names: ["S", "T", "A"], pipes, source: 0, sink: 1 })
-  teacher.press("a")
-  teacher.wait_beats(6)
-  expect teacher.app.board().run.history.map(push => push.gain()) == [5, 4, 1]
-}
-
-test "a, or any other command, pauses it" {
-  var teacher = Teacher.with_network(trap())
-  teacher.press("a")
-  teacher.wait_beats(2)
-  teacher.press(each("a", down))
-  teacher.wait_beats(5)
-  expect teacher.app.board().run.flow.total == 3
-}
-
-test "playing ends with red pipes whose capacities add up to the flow" (sketch: Sketch) {
-  network = sketch.network()
-  var teacher = Teacher.with_network(network, (200, 64))
-  teacher.press("a")
-  while teacher.app.board().is_playing { teacher.wait_beats(1) }
-
-  // Only the flow pane has labels such as 3/3.
-  var red_capacity = 0
-  for row in teacher.screen {
-    for part in row.split_where(cell => cell.style.color is not :red) {
-      for word in sight.text_of(part).words() {
-        (amount, some(capacity)) = word.cut('/') else continue
-        expect amount == capacity
-        red_capacity += capacity.to_int() else panic("a capacity isn't a number")
-      }
-    }
-  }
-
-  expect red_capacity == least_cut(network)
-  expect teacher.shows("The flow is {red_capacity} and the cut's capacity is {red_capacity},")
-}
-
-test "? opens the help, which fits the screen and holds the run still until it's closed" {
-  var teacher = Teacher.with_network(trap())
-  teacher.press("")
-  expect teacher.lines()[23]
-    == "↑↓→← path Enter push g greedy f find a auto e edit u undo n next ? help q quit"
-  teacher.press("a?")
-  screen = teacher.text()
-  expect screen.contains("Bars are junctions") and screen.contains("q            quit")
-  expect screen.contains("e            what if?") and screen.contains("o            bring back")
-  teacher.press("g")
-  teacher.wait_beats(3)
-  expect teacher.app.board().run == after("").run
-  teacher.press(each(escape, "?", "\r"))
-  expect not teacher.shows("Bars are junctions")
 }
 
 test "Page Up reaches pushes that have scrolled out of sight" {
@@ -524,44 +447,4 @@ test "each of h j k l scrolls to its own edge of the picture, and to no other" {
   expect teacher.text().count("more ←↓↑→,") == 2
   teacher.press(key.repeat(20))
   expect teacher.text().count(hint) == 2
-}
-
-// Lets time pass with no key pressed, and gives a timer the chance to fire in every tenth of a
-// second.
-fn Teacher.watch(edit self, time: Duration) {
-  for _ in 0..time.ms() / 100 { @wait(100ms) }
-}
-
-test "automatic play takes six seconds over the first lesson" {
-  var teacher = Teacher.built_in(), now = 0s
-  teacher.press("a")
-  for (time, total, words) in [
-    (1.4s, 0, "Path: S"),
-    (1.6s, 0, "Path: S → A → B → T"),
-    (2.9s, 0, "Path: S → A → B → T"),
-    (3.1s, 3, "Greed is stuck at 3, but a path that takes flow back can add more."),
-    (5.9s, 3, "Path: S → B ⇢ A → T"),
-    (6.1s, 5, "Full! The flow is 5 and the cut's capacity is 5, so no flow is larger."),
-  ] {
-    teacher.watch(time - now)
-    now = time
-    expect teacher.header().ends_with("Flow from S to T: {total}") and teacher.below().has(words)
-    expect teacher.header().contains("Playing") == (total < 5)
-  }
-}
-
-test "in any run, each beat comes 1.5 seconds after the last one, or after a" (sketch: Sketch) {
-  var teacher = Teacher.with_network(sketch.network())
-  teacher.press("a")
-  teacher.session.advance(700ms)
-  teacher.press("a")  // What was left of this beat mustn't shorten the next one.
-  teacher.press("a")
-  while teacher.app.board().is_playing {
-    var expected = copy teacher.app.board()
-    for (time, is_due) in [(1499ms, false), (1ms, true)] {
-      teacher.wait(time)
-      if is_due { expected.play_on() }
-      expect teacher.app.board().run == expected.run
-    }
-  }
 }

@@ -197,17 +197,6 @@ test "e pauses automatic play, and the help and quitting work meanwhile" {
   expect teacher.session.has_quit()
 }
 
-test "automatic play stays greedy after a change that took flow back" {
-  var teacher =
-    Teacher.with_file("source S / sink T / junctions A / S -> T 1 / S -> A 9 / A -> T 9 / A -> T 5")
-
-  teacher.press("g\re" + down + "0\re" + down + "9\r")
-  expect teacher.says("Narrowed S→A from 9 to 0: 1 rerouted, 8 lost")
-  teacher.press("e5\ra")  // S → T is now the shortest path, but not the widest.
-  teacher.wait_beats(1)
-  expect teacher.says("Path: S → A → T Enter pushes 9.")
-}
-
 // What a pane shows in brackets, going by its characters alone.
 fn Teacher.marks(self, title: Str) -> List<Text> {
   text = sight.pane(@screen, title).map(row => sight.text_of(row)).join("")
