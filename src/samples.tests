@@ -3,7 +3,7 @@ import random
 import ./flow { Flow }
 import ./network { Network, Pipe, Step }
 
-const names: List<Text> = ["S", "T", "A", "B", "C", "D", "E"]
+const letters: List<Text> = ["S", "T", "A", "B", "C", "D", "E"]
 
 // Stands for a generated network. It has few junctions, so that cycles, parallel pipes and pipes
 // into the source are all common.
@@ -18,7 +18,7 @@ pub fn Sketch.network(self) -> Network {
     pipes.push(Pipe { from, to, capacity: Int(capacity) % 13 })
   }
 
-  Network { names: copy names[..count], pipes, source: 0, sink: 1 }
+  Network { names: copy letters[..count], pipes, source: 0, sink: 1 }
 }
 
 const varied_names: List<Text> = [
@@ -63,7 +63,7 @@ pub fn random_network(seed: u32, most_junctions: Int) -> Network {
 // The greediest path here is S→A→B→T, which is pipes 0, 2 and 4. It blocks both of the others.
 pub fn trap() -> Network {
   Network {
-    names: copy names[..4],
+    names: copy letters[..4],
     pipes: [
       Pipe { from: 0, to: 2, capacity: 3 },  // S→A
       Pipe { from: 0, to: 3, capacity: 2 },  // S→B
@@ -74,6 +74,36 @@ pub fn trap() -> Network {
     source: 0,
     sink: 1,
   }
+}
+
+// A row of twenty junctions, whose pipes have the capacities 10, 11, 12 and so on.
+pub fn long_line() -> Network {
+  Network {
+    names: List.filled_by(20, i => "J{i}"),
+    pipes: List.filled_by(19, i => Pipe { from: i, to: i + 1, capacity: 10 + i }),
+    source: 0,
+    sink: 19,
+  }
+}
+
+// Separate ways from the source to the sink, each through `length` junctions with long names.
+pub fn separate_ways(count: Int, length: Int) -> Network {
+  var names: List<Text> = ["Reservoir", "Harbor"], pipes = List<Pipe>()
+  for way in 0..count {
+    for place in 0..length {
+      pipes.push(Pipe {
+        from: if place == 0 { 0 } else { names.size - 1 },
+        to: names.size,
+        capacity: 1,
+      })
+
+      names.push("Pumphouse{way}x{place}")
+    }
+
+    pipes.push(Pipe { from: names.size - 1, to: 1, capacity: 1 })
+  }
+
+  Network { names, pipes, source: 0, sink: 1 }
 }
 
 pub fn forward(pipe: Size) -> Step { Step { pipe, is_back: false } }

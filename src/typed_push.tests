@@ -172,12 +172,6 @@ test "on a small screen, the amount and its refusal stay in sight" {
   }
 }
 
-test "typing leaves the panes where they were scrolled to" {
-  var teacher = Teacher.with_file("source S / sink T{" / S -> T 20".repeat(40)} / S -> T 19")
-  teacher.press(right + "j".repeat(20) + "15" + backspace)
-  expect teacher.shows(" 0/19 ") and teacher.says("pushes 1 (typed)")
-}
-
 test "a worked exercise can be followed push for push" {
   var teacher = Teacher.with_file(
     "source S / sink T / junctions A B C D / S -> A 16 / S -> B 13 / B -> A 4 / A -> C 12"

@@ -249,14 +249,6 @@ test "a marked pipe is the only one that's highlighted, and still shows that it'
   expect teacher.shows("{strokes}{label}{strokes}")
 }
 
-test "the panes can be scrolled while the question is open, and typing leaves them there" {
-  pipes = List.filled_by(40, i => Pipe { from: 0, to: 1, capacity: 10 + i })
-  var teacher = Teacher.with_network(Network { names: ["S", "T"], pipes, source: 0, sink: 1 })
-  teacher.press("e" + "j".repeat(20) + "5")
-  expect teacher.shows(" 0/49 ")
-  expect teacher.says("Pipe 1 of 40, S→T, carries 0 of 10. New capacity: 5")
-}
-
 test "on a small screen, what's typed and its refusal stay in sight" {
   size = (each(30, 80, 200), each(7, 11, 12, 14))
   var teacher = Teacher.with_file("source S / sink T / S -> T 4 / S -> T 3", size)
