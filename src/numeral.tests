@@ -1,6 +1,6 @@
 // Typing a number, whether it's an amount or a capacity.
 import random
-import ./classroom { Teacher, backspace, ctrl_h, pasted }
+import ./classroom { Teacher, backspace, ctrl_h, escape, pasted }
 import ./lesson
 
 const one_pipe = "source S / sink T / S -> T 300"
@@ -31,6 +31,17 @@ fn Teacher.type_and_mend(edit self, seed: u32) -> Text {
   first[..first.size - deleted] + more
 }
 
+// Two classes at the same point send different things, which have to leave them alike.
+fn expect_alike(start: Teacher, sent: Str, typed: Str) {
+  var sender = copy start, typist = copy start
+  sender.press(sent)
+  typist.press(typed)
+  expect sender.screen == typist.screen and sender.app == typist.app
+  expect sender.session.has_quit() == typist.session.has_quit()
+}
+
+// What a number means
+
 test "what's pushed is what the typed characters would mean in a file, or else nothing" (
   seed: u32,
 ) {
@@ -54,6 +65,60 @@ test "so is a new capacity" (seed: u32) {
   expect teacher.app.board().run.flow.network.pipes[0].capacity == (value_in_a_file(typed) else 300)
   expect teacher.says("What if?") == (value_in_a_file(typed) is none)
 }
+
+// Refusing one such as 2.5
+
+test "2.5 is refused, and can be mended" {
+  var teacher = Teacher.with_file("source S / sink T / S -> T 30")
+  teacher.press("")
+  opening = copy teacher.screen
+  teacher.press(".")
+  expect teacher.screen == opening
+
+  for keys in ["g2.5", "\r", " "] {
+    teacher.press(keys)
+    expect teacher.has_total(0)
+    expect teacher.below()
+      == ["Path: S → T", "Enter can't push 2.5 (typed): type a whole number, in digits alone."]
+  }
+
+  teacher.press(backspace + backspace)
+  expect teacher.says("Enter pushes 2 (typed).")
+  teacher.press("\r")
+  expect teacher.flows() == ["S→T 2/30 +2"]
+}
+
+test "a capacity of 1.5 is refused at Enter, and can be mended" {
+  var teacher = Teacher.with_file("source S / sink T / S -> T 30")
+  teacher.press("e1.5")
+  expect teacher.below() == ["What if? Pipe 1 of 1, S→T, carries 0 of 30. New capacity: 1.5"]
+  teacher.press("\r")
+  expect teacher.below()[0].ends_with("New capacity: 1.5")
+  expect teacher.below()[1..] == ["Type a whole number, in digits alone."]
+  teacher.press(backspace)
+  expect teacher.below() == ["What if? Pipe 1 of 1, S→T, carries 0 of 30. New capacity: 1."]
+  teacher.press(backspace + "\r")
+  expect teacher.below().last() == "1. Narrowed S→T from 30 to 1"
+}
+
+test "an amount with a mark is refused for that, before any other reason" {
+  typed = each("-1", "+5", "1,000", "1/2", "0.0", "-", "-0", "+31", "99999999999999999999.")
+  var teacher = Teacher.with_file("source S / sink T / S -> T 30")
+  teacher.press("g" + typed + each("", "\r"))
+  expect teacher.says("Enter can't push {typed} (typed): type a whole number, in digits alone.")
+  expect teacher.has_total(0)
+}
+
+test "a capacity with a mark is refused for that, even if it's the same or too large" {
+  typed = each("-5", "+5", "-", "-0", "+30", "99999999999999999999.")
+  var teacher = Teacher.with_file("source S / sink T / S -> T 30")
+  teacher.press("e{typed}\r")
+  expect teacher.says("New capacity: {typed} Type a whole number, in digits alone.")
+  teacher.press(escape)
+  expect teacher.flows() == ["S→T 0/30"]
+}
+
+// Pasting, and Ctrl-H
 
 test "a pasted number counts as typed, and any other paste does nothing" {
   var teacher = Teacher.with_file("source S / sink T / S -> T 30")
@@ -86,15 +151,6 @@ test "Ctrl-H deletes a digit or a mark, and steps back once there are none" {
   expect teacher.below()[0] == "Path: S"
   teacher.press("e45" + ctrl_h + "\r")
   expect teacher.below().last() == "1. Narrowed S→T from 30 to 4"
-}
-
-// Two classes at the same point send different things, which have to leave them alike.
-fn expect_alike(start: Teacher, sent: Str, typed: Str) {
-  var sender = copy start, typist = copy start
-  sender.press(sent)
-  typist.press(typed)
-  expect sender.screen == typist.screen and sender.app == typist.app
-  expect sender.session.has_quit() == typist.session.has_quit()
 }
 
 test "anywhere, pasting a number does what typing it does, and Ctrl-H what Backspace does" (

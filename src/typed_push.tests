@@ -1,6 +1,8 @@
 // Typing the amount of a push, as the class sees it on a standard terminal.
 import ./classroom { Teacher, backspace, down, escape, left, page_down, page_up, right, up }
 
+// Typing it and pushing it
+
 test "Enter pushes just the amount that's typed, and u undoes that" {
   var teacher = Teacher.built_in()
   teacher.press(each("g2", "g002"))
@@ -45,6 +47,31 @@ test "short of the sink a digit or a mark does nothing, even in automatic play o
   teacher.press("2.,-+/")
   expect teacher.screen == screen and teacher.app.board() == board
 }
+
+test "a worked exercise can be followed push for push" {
+  var teacher = Teacher.with_file(
+    "source S / sink T / junctions A B C D / S -> A 16 / S -> B 13 / B -> A 4 / A -> C 12"
+      + " / C -> B 9 / B -> D 14 / D -> C 7 / C -> T 20 / D -> T 4",
+    (150, 56),  // The whole picture has to be in sight to be read.
+  )
+
+  for (amount, path) in [(7, "A C T"), (4, "A C B D T"), (1, "B A C T"), (7, "B D C T")] {
+    teacher.choose(path.words().list())
+    teacher.press("{amount}\r")
+  }
+
+  expect teacher.flows() == [
+    "A→C 12/12", "B→A 1/4", "B→D 11/14 +7", "C→B 4/9", "C→T 15/20 +7", "D→C 7/7 +7", "D→T 4/4",
+    "S→A 11/16", "S→B 8/13 +7",
+  ]
+
+  expect teacher.says("Greed is stuck at 19")
+  teacher.press("f\r")
+  expect teacher.below().last() == "5. +4 along S → B ⇢ C → T, taking 4 back from C→B"
+  expect teacher.is_over_at(23, "A→C 12 + D→C 7 + D→T 4")
+}
+
+// Forgetting it, or keeping it
 
 test "g, u, Left and a forget the amount" {
   var teacher = Teacher.built_in()
@@ -105,6 +132,8 @@ test "keys that are pressed there don't touch it" {
   }
 }
 
+// An amount that is 0 or too much
+
 test "an amount that's 0 or doesn't fit is refused, and can be mended" {
   (digits, reason) = each(
     ("0", "a push has to send at least 1"),
@@ -122,34 +151,6 @@ test "an amount that's 0 or doesn't fit is refused, and can be mended" {
   expect teacher.screen == refused
   teacher.press(backspace.repeat(digits.size) + "3\r")
   expect teacher.below().last() == "1. +3 along S → A → B → T"
-}
-
-test "2.5 is refused, and can be mended" {
-  var teacher = Teacher.with_file("source S / sink T / S -> T 30")
-  teacher.press("")
-  opening = copy teacher.screen
-  teacher.press(".")
-  expect teacher.screen == opening
-
-  for keys in ["g2.5", "\r", " "] {
-    teacher.press(keys)
-    expect teacher.has_total(0)
-    expect teacher.below()
-      == ["Path: S → T", "Enter can't push 2.5 (typed): type a whole number, in digits alone."]
-  }
-
-  teacher.press(backspace + backspace)
-  expect teacher.says("Enter pushes 2 (typed).")
-  teacher.press("\r")
-  expect teacher.flows() == ["S→T 2/30 +2"]
-}
-
-test "an amount with a mark is refused for that, before any other reason" {
-  typed = each("-1", "+5", "1,000", "1/2", "0.0", "-", "-0", "+31", "99999999999999999999.")
-  var teacher = Teacher.with_file("source S / sink T / S -> T 30")
-  teacher.press("g" + typed + each("", "\r"))
-  expect teacher.says("Enter can't push {typed} (typed): type a whole number, in digits alone.")
-  expect teacher.has_total(0)
 }
 
 test "no more can be taken back than a pipe carries" {
@@ -170,27 +171,4 @@ test "on a small screen, the amount and its refusal stay in sight" {
     teacher.press(keys)
     expect teacher.says(words)
   }
-}
-
-test "a worked exercise can be followed push for push" {
-  var teacher = Teacher.with_file(
-    "source S / sink T / junctions A B C D / S -> A 16 / S -> B 13 / B -> A 4 / A -> C 12"
-      + " / C -> B 9 / B -> D 14 / D -> C 7 / C -> T 20 / D -> T 4",
-    (150, 56),  // The whole picture has to be in sight to be read.
-  )
-
-  for (amount, path) in [(7, "A C T"), (4, "A C B D T"), (1, "B A C T"), (7, "B D C T")] {
-    teacher.choose(path.words().list())
-    teacher.press("{amount}\r")
-  }
-
-  expect teacher.flows() == [
-    "A→C 12/12", "B→A 1/4", "B→D 11/14 +7", "C→B 4/9", "C→T 15/20 +7", "D→C 7/7 +7", "D→T 4/4",
-    "S→A 11/16", "S→B 8/13 +7",
-  ]
-
-  expect teacher.says("Greed is stuck at 19")
-  teacher.press("f\r")
-  expect teacher.below().last() == "5. +4 along S → B ⇢ C → T, taking 4 back from C→B"
-  expect teacher.is_over_at(23, "A→C 12 + D→C 7 + D→T 4")
 }

@@ -1,8 +1,13 @@
 // Undoing, as the class sees it on a standard terminal.
-import ./classroom { Teacher, right, up }
+import ./classroom { Teacher, right, trap_after, up }
 
 // The numbered lines of the list.
 fn Teacher.list(self) -> List<Text> { @below().filter(line => line[0].is_digit()) }
+
+test "u undoes a push, and r undoes them all" {
+  expect trap_after("g\rf\ru").run == trap_after("g\r").run
+  expect trap_after("g\rf\rr").run == trap_after("").run
+}
 
 test "u brings back a finished run after r, and a second r isn't counted" {
   var teacher = Teacher.built_in()
