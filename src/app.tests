@@ -39,3 +39,14 @@ test "p goes to the previous lesson, and n to the next" {
     expect teacher.text().starts_with(page)
   }
 }
+
+test "one file has no page number, and n and p do nothing" {
+  var teacher = Teacher.with_file("title Mill / note Read this. / source S / sink T / S -> T 30")
+  teacher.press("")
+  expect teacher.header().starts_with("Mill") and not teacher.header().contains("1/1")
+  opening = copy teacher.screen
+  for key in ["n", "p"] {
+    teacher.press(key)
+    expect teacher.screen == opening
+  }
+}

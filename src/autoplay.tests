@@ -1,5 +1,5 @@
 // Automatic play, as the class sees it.
-import ./classroom { Teacher, down, trap_after }
+import ./classroom { Teacher, down, escape, trap_after }
 import ./network { Network, Pipe }
 import ./samples { Sketch, least_cut, trap }
 import ./sight
@@ -159,4 +159,28 @@ test "q pauses automatic play, which stays paused" {
     teacher.wait_beats(2)
     expect teacher.has_total(3) and not teacher.header().contains("Playing")
   }
+}
+
+test "q pauses only the network that's shown" {
+  var teacher = Teacher.built_in()
+  teacher.press("ang\rq")
+  expect teacher.is_asked_to_quit()
+  teacher.press(escape)
+  teacher.press("p")
+  expect teacher.header().starts_with("1/4") and teacher.header().contains("Playing (a pauses)")
+}
+
+test "it waits while another network is shown, and then takes a whole beat" {
+  var teacher = Teacher.built_in()
+  teacher.press("an")
+  teacher.watch(4s)
+  expect teacher.header().starts_with("2/4") and not teacher.header().contains("Playing")
+  expect teacher.below()[0] == "Path: S" and teacher.has_total(0)
+
+  teacher.press("p")
+  expect teacher.header().starts_with("1/4") and teacher.header().contains("Playing (a pauses)")
+  teacher.wait(1499ms)
+  expect teacher.below()[0] == "Path: S" and teacher.has_total(0)
+  teacher.wait(1ms)
+  expect teacher.below()[0] == "Path: S → A → B → T"
 }

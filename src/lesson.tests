@@ -271,6 +271,21 @@ test "any other note, title or comment opens" {
   expect network.pipes.size == 1 and least_cut(network) == 0
 }
 
+test "a note or a title that begins with an arrow is judged as a pipe" {
+  (line, message) = each(
+    ("note -> marks a pipe", "a pipe is written like A -> B 5"),
+    ("title -> A", "a pipe is written like A -> B 5"),
+    ("note -> T 3", "this pipe names a junction that no source, sink or junctions line declares"),
+  )
+
+  mistake = mistake_in(ends + line)
+  expect mistake?.0 == 3 and mistake?.1.message == message
+}
+
+test "an arrow can come later in a note" {
+  expect parse(ends + "note An arrow -> marks a pipe", "").note == "An arrow -> marks a pipe"
+}
+
 test "such a note is the earliest mistake even if the name is declared later, or a line is missing" {
   note = "note Try this. S -> A 3\n"
   expect mistake_in(note + each(ends, "") + each("junctions A", "junctions B B A"))

@@ -1,6 +1,6 @@
 // e's question, up to the point where a capacity changes. what_if.tests goes on from there.
 import random
-import ./classroom { Teacher, backspace, down, escape, left, right }
+import ./classroom { Teacher, backspace, down, escape, left, right, up }
 import ./network { Pipe }
 import ./samples { random_network, trap }
 import ./sight
@@ -60,6 +60,21 @@ test "other keys do nothing while the question is open, and it can be closed wit
     teacher.press(keys)
     expect teacher.screen == before
   }
+}
+
+test "going to another pipe clears what's typed, and its refusal" {
+  (typed, refusal) = each(
+    ("1.5", "Type a whole number, in digits alone."),
+    ("9223372036854775807", "That capacity is too large."),
+  )
+
+  var teacher = Teacher.with_file("source S / sink T / S -> T 30 / S -> T 4")
+  teacher.press("e{typed}\r")
+  expect teacher.says(refusal)
+  teacher.press(down)
+  expect teacher.below() == ["What if? Pipe 2 of 2, S→T, carries 0 of 4. New capacity:"]
+  teacher.press(each("", "{typed}\r") + up)
+  expect teacher.below() == ["What if? Pipe 1 of 2, S→T, carries 0 of 30. New capacity:"]
 }
 
 test "e pauses automatic play, and the help and quitting work meanwhile" {
