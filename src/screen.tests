@@ -3,9 +3,36 @@
 import random
 import ./app
 import ./classroom { Teacher, backspace, down, escape, left, right, up }
-import ./network { Network }
+import ./network { Network, Pipe }
 import ./samples { least_cut, random_network }
 import ./sight { Arrow, Junction }
+
+const random_turns = 25
+
+// The keys that get somewhere come more than once.
+const keys: List<Text> = [
+  up,
+  down,
+  down,
+  right,
+  left,
+  escape,
+  "\r",
+  "\r",
+  "\r",
+  "\r",
+  " ",
+  "g",
+  "f",
+  "u",
+  "r",
+]
+
+const keys_with_changes: List<Text> = keys + ["u", "u", "u", "o"]
+
+const keys_that_forget: List<Text> = [left, escape, "g", "f", "u", "r", "o"]
+
+// Reading the screen
 
 // One pipe, as the two panes show it. `change` is what the last push is said to have added.
 data Shown { flow: Arrow, spare: List<Arrow>, amount: Int, capacity: Int, change: Int }
@@ -31,6 +58,8 @@ fn Screen.of(teacher: Teacher) -> Screen {
 
 fn Screen.lists(self, entry: Str) -> Bool { "{@words} ".contains(" {entry} ") }
 
+fn Screen.labels(self) -> List<Text> { @pipes.map(pipe => pipe.flow.label) }
+
 fn Screen.net_sent(self, name: Str) -> Int {
   @pipes.sum(pipe => if pipe.flow.from == name { pipe.amount } else { 0 })
     - @pipes.sum(pipe => if pipe.flow.to == name { pipe.amount } else { 0 })
@@ -39,11 +68,59 @@ fn Screen.net_sent(self, name: Str) -> Int {
 fn is_dashed(arrow: Arrow) -> Bool { arrow.strokes is "╌" | "╍" }
 fn is_heavy(arrow: Arrow) -> Bool { arrow.strokes is "━" | "╍" }
 
-// A student who checks the teacher's screen against the file that's loaded. `network` has the
-// capacities that ought to be shown now, and `best` is the most that they can carry.
-type Student { teacher: Teacher, file: Network, network: Network, best: Int }
+// The heavy arrows of the spare pane, in the order that they're followed from the source.
+fn Screen.route(self, source: Str) -> List<Arrow> {
+  var unused = @pipes.flat_map(pipe => pipe.spare).filter(arrow => is_heavy(arrow))
+  var route = List<Arrow>(), tip = Text(source)
+  while unused.find_where(arrow => arrow.from == tip) is some(at) {
+    arrow = unused.remove(at)
+    tip = arrow.to
+    route.push(arrow)
+  }
 
-fn Student.new(take network: Network, size: (Int, Int)) -> Student {
+  expect unused.is_empty()
+  route
+}
+
+fn in_words(source: Str, route: [Arrow]) -> Text {
+  source + route.map(arrow => " {if is_dashed(arrow) { "⇢" } else { "→" }} {arrow.to}").join("")
+}
+
+fn room_in(route: [Arrow]) -> Int {
+  route.map(arrow => sight.numbers_in(arrow.label)[0]).min() else panic("it has no steps")
+}
+
+// What ought to be pushed after these digits, if anything.
+fn amount_for(route: [Arrow], typed: Str) -> Int? {
+  room = room_in(route)
+  if typed.is_empty() { return room }
+  for amount in 1..=room {
+    if amount.zero_pad(typed.size) == typed { return amount }
+  }
+
+  none
+}
+
+// The student
+
+// What an undo has to bring back. `listed` counts the lines of the list.
+data Stage { network: Network, labels: List<Text>, listed: Int }
+
+// A student who presses the teacher's keys, and keeps track of what the screen ought to show.
+type Student {
+  teacher: Teacher,
+  screen: Screen,  // after the last key
+  file: Network,
+  network: Network,          // with the capacities that ought to be shown
+  best: Int,                 // the most that those can carry
+  stages: List<Stage> = [],  // at the start, and after each key that can still be undone
+  typed: Text = "",
+}
+
+// Besides giving commands, a student may type amounts, and change capacities to less than a limit.
+data Habits { types_amounts: Bool = false, changes_pipes: Bool = false, capacity_limit: Int = 0 }
+
+fn file_for(network: Network) -> Text {
   names = network.names
   var file = ""
   for index, name in names {
@@ -62,12 +139,29 @@ fn Student.new(take network: Network, size: (Int, Int)) -> Student {
     file.add("{names[pipe.from]} -> {names[pipe.to]} {pipe.capacity}\n")
   }
 
-  Student {
-    teacher: Teacher.with_file(file, size),
-    best: least_cut(network),
-    file: network,
-    network,
-  }
+  file
+}
+
+fn Student.new(take network: Network, size: (Int, Int)) -> Student {
+  var teacher = Teacher.with_file(file_for(network), size)
+  teacher.press("")
+  (screen, best) = (Screen.of(teacher), least_cut(network))
+  var student = Student { teacher, screen, file: network, network, best }
+  student.expect_every_rule()
+  student.add_stage(listed: 0)
+  student
+}
+
+fn Student.source(self) -> Text { @network.names[@network.source] }
+fn Student.sink(self) -> Text { @network.names[@network.sink] }
+fn Student.total(self) -> Int { @screen.net_sent(@source()) }
+fn Student.route(self) -> List<Arrow> { @screen.route(@source()) }
+fn Student.is_at_sink(self) -> Bool { @route().last()?.to == @sink() }
+fn Student.is_refused(self) -> Bool { @is_at_sink() and amount_for(@route(), @typed) is none }
+fn Student.stage(self) -> Stage { @stages[@stages.size - 1] }
+
+fn Student.add_stage(edit self, listed: Int) {
+  @stages.push(Stage { network: @network, labels: @screen.labels(), listed })
 }
 
 fn Student.expect_network(edit self, take network: Network) {
@@ -75,60 +169,231 @@ fn Student.expect_network(edit self, take network: Network) {
   @network = network
 }
 
-fn Student.source(self) -> Text { @network.names[@network.source] }
-fn Student.sink(self) -> Text { @network.names[@network.sink] }
+// Choosing the keys
 
-// Returns the screen after a key, which has to keep every rule.
-fn Student.press(edit self, key: Str) -> Screen {
+// Takes some turns at random, and then finishes the run.
+fn Student.play(edit self, seed: u32, habits: Habits = Habits {}) {
+  var rng = random.new(seed)
+  for _ in 0..random_turns {
+    if habits.types_amounts and rng.below(3) > 0 { @type_a_number(edit rng) }
+    if habits.changes_pipes and rng.below(4) == 0 {
+      @change_a_pipe(edit rng, habits.capacity_limit)
+    } else {
+      @give_command(@random_key(edit rng, habits))
+    }
+  }
+
+  while @total() < @best {
+    @give_command(if @is_refused() { "f" } else { @key_to_push() })
+  }
+}
+
+// Changes need flow to work on, so a student who makes them pushes more often.
+fn Student.random_key(self, edit rng: random.Rng, habits: Habits) -> Text {
+  if not habits.changes_pipes { return keys[rng.below(keys.size)] }
+  if rng.below(2) == 0 { return @key_to_push() }
+  keys_with_changes[rng.below(keys_with_changes.size)]
+}
+
+fn Student.key_to_push(self) -> Text {
+  if @is_at_sink() { "\r" } else { "f" }
+}
+
+// What each key has to do
+
+fn Student.press(edit self, key: Str) {
   @teacher.press(key)
-  screen = Screen.of(@teacher)
-  @expect_the_file(screen)
-  @expect_a_flow(screen)
-  @expect_the_end_only_at_a_cut(screen)
-  for pipe in screen.pipes { expect_true_spare(pipe) }
-  screen
+  @screen = Screen.of(@teacher)
+  @expect_every_rule()
+}
+
+fn Student.give_command(edit self, key: Str) {
+  match key {
+    "\r" | " " if @is_refused() => @fail_to_push(key)
+    "\r" | " " if @is_at_sink() => @push(key)
+    "f" => @find_a_path()
+    "u" => @undo()
+    "r" => @start_over(key, @network)
+    "o" => @start_over(key, @file)
+    else => @press(key)
+  }
+
+  if keys_that_forget.has(key) { @typed = "" }
+  expect @screen.words.contains("(typed)") == not @typed.is_empty()
+  expect @screen.labels() == @stage().labels  // Rule 12.
+  if @total() < @best { @expect_true_route() }
+}
+
+fn Student.find_a_path(edit self) {
+  @press("f")
+  expect @total() == @best or @is_at_sink()
+}
+
+fn Student.undo(edit self) {
+  if @stages.size > 1 { _ = @stages.pop() }
+  @expect_network(@stage().network)
+  @press("u")
+}
+
+fn Student.start_over(edit self, key: Str, take network: Network) {
+  @expect_network(network)
+  @press(key)
+  labels = @screen.pipes.map(pipe => "0/{pipe.capacity}")
+  emptied = Stage { network: @network, labels, listed: 0 }
+  if @stage() != emptied { @stages.push(emptied) }
+}
+
+fn Student.fail_to_push(edit self, key: Str) {
+  before = copy @screen
+  @press(key)
+  expect @screen == before and @screen.words.contains("can't push {@typed} ")
+}
+
+// A push sends what was typed, or else what the narrowest heavy arrow offered, along all of them,
+// as the words promised. Rule 11.
+fn Student.push(edit self, key: Str) {
+  (before, route, number) = (copy @screen, @route(), @stage().listed + 1)
+  amount = amount_for(route, @typed) else panic("it should have been refused")
+  tag = if @typed.is_empty() { "" } else { " (typed)" }
+  path = in_words(@source(), route)
+  losers = route.filter(arrow => is_dashed(arrow)).map(arrow => "{arrow.to}→{arrow.from}")
+  taking = match losers.size {
+    0 => ""
+    1 => ", taking {amount} back from {losers[0]}"
+    else => ", taking {amount} back from each of {losers.join(", ")}"
+  }
+
+  expect before.words.starts_with("Path: {path} Enter pushes {amount}{tag}{taking}.")
+  @press(key)
+  expect @screen.lists("{number}. +{amount} along {path}{taking}")
+
+  // Rule 4.
+  expect amount > 0 and @total() == before.net_sent(@source()) + amount
+  for index, pipe in before.pipes {
+    change = pipe.spare
+      .filter(arrow => is_heavy(arrow))
+      .sum(arrow => if is_dashed(arrow) { -amount } else { amount })
+    shown = @screen.pipes[index]
+    expect shown.amount == pipe.amount + change and shown.change == change
+  }
+
+  @typed = ""
+  @add_stage(listed: number)
+}
+
+// Types a number that may or may not fit, and may delete some digits. The panes stay as they were.
+fn Student.type_a_number(edit self, edit rng: random.Rng) {
+  before = copy @screen
+  if not @is_at_sink() {
+    @press("{rng.below(10)}")
+    expect @screen == before
+    return
+  }
+
+  digits = "{rng.below(room_in(@route()) + 2)}"
+  @typed.add(digits)
+  deleted = if rng.below(3) == 0 { 1 + rng.below(@typed.size) } else { 0 }
+  @typed.truncate(@typed.size - deleted)
+  @press(digits + backspace.repeat(deleted))
+  expect @screen.pipes == before.pipes
+}
+
+fn Student.pipe_name(self, pipe: Pipe) -> Text {
+  "{@network.names[pipe.from]}→{@network.names[pipe.to]}"
+}
+
+// Opens e's question at some pipe. Returns that pipe's position, and what it's said to carry.
+fn Student.ask_about_a_pipe(edit self, edit rng: random.Rng) -> (Int, Int) {
+  @teacher.press("e" + down.repeat(rng.below(@network.pipes.size)))
+  question = @teacher.words().cut_text("What if? Pipe ").1 else panic("there's no question")
+  [place, "of", _, name, "carries", carried, "of", was, ..] =
+    question.words().list() else panic("it reads {question}")
+  index = sight.numbers_in(place)[0] - 1
+  pipe = @network.pipes[index]
+  expect name == "{@pipe_name(pipe)}," and was == "{pipe.capacity}."
+  (index, sight.numbers_in(carried)[0])
+}
+
+// Gives some pipe another capacity, below `limit`.
+fn Student.change_a_pipe(edit self, edit rng: random.Rng, limit: Int) {
+  (before, total_before, number) = (copy @screen, @total(), @stage().listed + 1)
+  (index, amount) = @ask_about_a_pipe(edit rng)
+  pipe = @network.pipes[index]
+  var capacity = rng.below(if amount > 0 and rng.below(3) > 0 { amount } else { limit - 1 })
+  if capacity == pipe.capacity { capacity += 1 }
+  var changed = @network
+  changed.pipes[index].capacity = capacity
+  @expect_network(changed)
+  @press("{capacity}\r")
+
+  // Rules 9 and 10.
+  expect @total() == min(total_before, @best)
+  (excess, lost) = (max(amount - capacity, 0), total_before - @total())
+  verb = if capacity < pipe.capacity { "Narrowed" } else { "Widened" }
+  counts = if excess > 0 { ": {excess - lost} rerouted, {lost} lost" } else { "" }
+  expect @screen.lists(
+    "{number}. {verb} {@pipe_name(pipe)} from {pipe.capacity} to {capacity}{counts}"
+  )
+
+  expect @route().is_empty()
+  for at, shown in @screen.pipes {
+    expect shown.change == shown.amount - before.pipes[at].amount
+    if excess == 0 { expect shown.change == 0 }
+  }
+
+  @typed = ""
+  @add_stage(listed: number)
+}
+
+// What every screen has to show
+
+fn Student.expect_every_rule(self) {
+  @expect_the_file()
+  @expect_a_flow()
+  @expect_the_end_only_at_a_cut()
+  for pipe in @screen.pipes { expect_true_spare(pipe) }
 }
 
 // Rule 6.
-fn Student.expect_the_file(self, screen: Screen) {
+fn Student.expect_the_file(self) {
   names = @network.names
-  expect screen.junctions.map(junction => junction.name).sorted() == names.sorted()
-  expect screen.pipes.map(pipe => (pipe.flow.from, pipe.flow.to, pipe.capacity)).sorted()
+  expect @screen.junctions.map(junction => junction.name).sorted() == names.sorted()
+  expect @screen.pipes.map(pipe => (pipe.flow.from, pipe.flow.to, pipe.capacity)).sorted()
     == @network.pipes.map(pipe => (names[pipe.from], names[pipe.to], Int(pipe.capacity))).sorted()
-  expect screen.header.contains("(changed)") == (@network != @file)
+  expect @screen.header.contains("(changed)") == (@network != @file)
 }
 
 // Rules 1 and 2.
-fn Student.expect_a_flow(self, screen: Screen) {
-  for pipe in screen.pipes {
+fn Student.expect_a_flow(self) {
+  for pipe in @screen.pipes {
     expect 0 <= pipe.amount <= pipe.capacity
     if pipe.flow.to == @source() or pipe.flow.from == @sink() { expect pipe.amount == 0 }
   }
 
   for name in @network.names {
-    if name != @source() and name != @sink() { expect screen.net_sent(name) == 0 }
+    if name != @source() and name != @sink() { expect @screen.net_sent(name) == 0 }
   }
 
-  expect screen.header.ends_with("Flow from {@source()} to {@sink()}: {screen.net_sent(@source())}")
+  expect @screen.header.ends_with("Flow from {@source()} to {@sink()}: {@total()}")
 }
 
 // Rule 3.
-fn Student.expect_the_end_only_at_a_cut(self, screen: Screen) {
-  red = screen.pipes.filter(pipe => pipe.flow.style.color is :red)
-  for pipe in screen.pipes {
+fn Student.expect_the_end_only_at_a_cut(self) {
+  red = @screen.pipes.filter(pipe => pipe.flow.style.color is :red)
+  for pipe in @screen.pipes {
     expect pipe.spare.all(arrow => (arrow.style.color is :red) == (pipe.flow.style.color is :red))
   }
 
-  if screen.net_sent(@source()) < @best {
-    expect red.is_empty() and not screen.words.contains("Full!")
+  if @total() < @best {
+    expect red.is_empty() and not @screen.words.contains("Full!")
     return
   }
 
-  expect screen.words.starts_with("Full! The flow is {@best} and the cut's capacity is {@best},")
+  expect @screen.words.starts_with("Full! The flow is {@best} and the cut's capacity is {@best},")
   expect red.sum(pipe => pipe.capacity) == @best and red.all(pipe => pipe.amount == pipe.capacity)
 
-  expect screen.words.contains(" from {@source()} to {@sink()}")
-  listed: List<Text> = match screen.words.cut_text("those are full: ").1 {
+  expect @screen.words.contains(" from {@source()} to {@sink()}")
+  listed: List<Text> = match @screen.words.cut_text("those are full: ").1 {
     some(rest) => rest.cut('.').0.split_text(" + ").map(term => Text(term))
     none => []
   }
@@ -153,68 +418,29 @@ fn expect_true_spare(pipe: Shown) {
   expect pipe.spare.all(arrow => arrow.has_head or arrow.label == "0")
 }
 
-// The keys that get somewhere come more than once.
-const keys: List<Text> = [
-  up,
-  down,
-  down,
-  right,
-  left,
-  escape,
-  "\r",
-  "\r",
-  "\r",
-  "\r",
-  " ",
-  "g",
-  "f",
-  "u",
-  "r",
-]
-
-const keys_with_changes: List<Text> = keys + ["u", "u", "u", "o"]
-
-// The heavy arrows of the spare pane, in the order that they're followed from the source.
-fn Screen.route(self, source: Str) -> List<Arrow> {
-  var unused = @pipes.flat_map(pipe => pipe.spare).filter(arrow => is_heavy(arrow))
-  var route = List<Arrow>(), tip = Text(source)
-  while unused.find_where(arrow => arrow.from == tip) is some(at) {
-    arrow = unused.remove(at)
-    tip = arrow.to
-    route.push(arrow)
-  }
-
-  expect unused.is_empty()
-  route
-}
-
-fn in_words(source: Str, route: [Arrow]) -> Text {
-  source + route.map(arrow => " {if is_dashed(arrow) { "⇢" } else { "→" }} {arrow.to}").join("")
-}
-
 // Until the run ends, both panes show the route, and the student is offered every way to go on.
-fn Student.expect_true_route(self, screen: Screen) {
-  route = screen.route(@source())
+fn Student.expect_true_route(self) {
+  route = @route()
   visited = [@source()] + route.map(arrow => arrow.to)
-  for junction in screen.junctions {
+  for junction in @screen.junctions {
     expect (junction.style.color is :yellow) == visited.has(junction.name)
   }
 
-  for pipe in screen.pipes {
+  for pipe in @screen.pipes {
     expect (pipe.flow.style.color is :yellow) == pipe.spare.any(arrow => is_heavy(arrow))
   }
 
-  arrows = screen.pipes.flat_map(pipe => pipe.spare).filter(arrow => arrow.has_head)
+  arrows = @screen.pipes.flat_map(pipe => pipe.spare).filter(arrow => arrow.has_head)
   ways = arrows.filter(arrow => arrow.from == visited.last() and not visited.has(arrow.to))
   highlighted = arrows.filter(arrow => arrow.style.reverse)
   if visited.has(@sink()) or ways.is_empty() {
-    expect highlighted.is_empty() and screen.words.contains("dead end") == not visited.has(@sink())
+    expect highlighted.is_empty() and @screen.words.contains("dead end") == not visited.has(@sink())
     return
   }
 
   expect highlighted.size == 1 and ways.has(highlighted[0])
   Arrow { from, to, label, .. } = highlighted[0]
-  expect screen.words.contains(
+  expect @screen.words.contains(
     if is_dashed(highlighted[0]) {
       " of {ways.size}): to {to}, taking back up to {label} from {to}→{from}."
     } else {
@@ -222,187 +448,12 @@ fn Student.expect_true_route(self, screen: Screen) {
     }
   )
 
-  if screen.words.starts_with("Greed") {
-    expect screen.words.starts_with("Greed is stuck at {screen.net_sent(@source())},")
+  if @screen.words.starts_with("Greed") {
+    expect @screen.words.starts_with("Greed is stuck at {@total()},")
   }
 }
 
-fn room_in(route: [Arrow]) -> Int {
-  route.map(arrow => sight.numbers_in(arrow.label)[0]).min() else panic("it has no steps")
-}
-
-// What ought to be pushed after these digits, if anything.
-fn amount_for(route: [Arrow], typed: Str) -> Int? {
-  room = room_in(route)
-  if typed.is_empty() { return room }
-  for amount in 1..=room {
-    if amount.zero_pad(typed.size) == typed { return amount }
-  }
-
-  none
-}
-
-// A push sends what was typed, or else what the narrowest heavy arrow offered, along all of them,
-// as the words promised. Rule 11.
-fn Student.expect_a_push(self, before: Screen, after: Screen, number: Int, typed: Str) {
-  route = before.route(@source())
-  amount = amount_for(route, typed) else panic("it should have been refused")
-  tag = if typed.is_empty() { "" } else { " (typed)" }
-  path = in_words(@source(), route)
-  losers = route.filter(arrow => is_dashed(arrow)).map(arrow => "{arrow.to}→{arrow.from}")
-  taking = match losers.size {
-    0 => ""
-    1 => ", taking {amount} back from {losers[0]}"
-    else => ", taking {amount} back from each of {losers.join(", ")}"
-  }
-
-  expect before.words.starts_with("Path: {path} Enter pushes {amount}{tag}{taking}.")
-  expect after.lists("{number}. +{amount} along {path}{taking}")
-
-  // Rule 4.
-  expect amount > 0 and after.net_sent(@source()) == before.net_sent(@source()) + amount
-  for index, pipe in before.pipes {
-    change = pipe.spare
-      .filter(arrow => is_heavy(arrow))
-      .sum(arrow => if is_dashed(arrow) { -amount } else { amount })
-    expect after.pipes[index].amount == pipe.amount + change and after.pipes[index].change == change
-  }
-}
-
-fn Screen.labels(self) -> List<Text> { @pipes.map(pipe => pipe.flow.label) }
-
-// Gives some pipe another capacity, below `limit`, and returns the screen after that.
-fn Student.change_a_pipe(
-  edit self,
-  before: Screen,
-  edit rng: random.Rng,
-  limit: Int,
-  number: Int,
-) -> Screen {
-  @teacher.press("e" + down.repeat(rng.below(@network.pipes.size)))
-  asked = @teacher.words()
-  question = asked.cut_text("What if? Pipe ").1 else panic("there's no question")
-  [place, "of", _, name, "carries", carried, "of", was, ..] =
-    question.words().list() else panic("it reads {question}")
-  index = sight.numbers_in(place)[0] - 1
-  pipe = @network.pipes[index]
-  pipe_name = "{@network.names[pipe.from]}→{@network.names[pipe.to]}"
-  expect name == "{pipe_name}," and was == "{pipe.capacity}."
-
-  amount = sight.numbers_in(carried)[0]
-  var capacity = rng.below(if amount > 0 and rng.below(3) > 0 { amount } else { limit - 1 })
-  if capacity == pipe.capacity { capacity += 1 }
-  var changed = @network
-  changed.pipes[index].capacity = capacity
-  @expect_network(changed)
-  after = @press("{capacity}\r")
-
-  // Rules 9 and 10.
-  (total_before, total) = (before.net_sent(@source()), after.net_sent(@source()))
-  expect total == min(total_before, @best)
-  (excess, lost) = (max(amount - capacity, 0), total_before - total)
-  verb = if capacity < pipe.capacity { "Narrowed" } else { "Widened" }
-  counts = if excess > 0 { ": {excess - lost} rerouted, {lost} lost" } else { "" }
-  expect after.lists("{number}. {verb} {pipe_name} from {pipe.capacity} to {capacity}{counts}")
-
-  expect after.route(@source()).is_empty()
-  for at, shown in after.pipes {
-    expect shown.change == shown.amount - before.pipes[at].amount
-    if excess == 0 { expect shown.change == 0 }
-  }
-
-  after
-}
-
-// Types a number that may or may not fit, and may delete some digits. `typed` is kept as what ought
-// to be typed. Returns the screen after that, whose panes have to be as they were.
-fn Student.type_a_number(
-  edit self,
-  before: Screen,
-  edit rng: random.Rng,
-  edit typed: Text,
-) -> Screen {
-  route = before.route(@source())
-  if route.last()?.to != @sink() {
-    expect @press("{rng.below(10)}") == before
-    return before
-  }
-
-  digits = "{rng.below(room_in(route) + 2)}"
-  typed.add(digits)
-  deleted = if rng.below(3) == 0 { 1 + rng.below(typed.size) } else { 0 }
-  typed.truncate(typed.size - deleted)
-  after = @press(digits + backspace.repeat(deleted))
-  expect after.pipes == before.pipes
-  after
-}
-
-// What an undo has to bring back. `listed` counts the lines of the list.
-data Stage { network: Network, labels: List<Text>, listed: Int }
-
-// Presses keys at random, and then finishes the run with f and Enter. If there's a `limit`, it also
-// changes capacities to less than that, and presses o. With `types_amounts`, it also types digits.
-fn Student.play(edit self, seed: u32, limit: Int? = none, types_amounts: Bool = false) {
-  var rng = random.new(seed), screen = @press(""), turn = 0, typed = ""
-
-  // What was shown at the start, and after each key that altered it.
-  var stages: List<Stage> = [Stage { network: @network, labels: screen.labels(), listed: 0 }]
-  while turn < 25 or screen.net_sent(@source()) < @best {
-    turn += 1
-    number = stages[stages.size - 1].listed + 1
-    if turn <= 25 and types_amounts and rng.below(3) > 0 {
-      screen = @type_a_number(screen, edit rng, edit typed)
-    }
-
-    if turn <= 25 and limit is some(most) and rng.below(4) == 0 {
-      screen = @change_a_pipe(screen, edit rng, most, number)
-      stages.push(Stage { network: @network, labels: screen.labels(), listed: number })
-      typed = ""
-      continue
-    }
-
-    is_at_sink = screen.route(@source()).last()?.to == @sink()
-    is_refused = is_at_sink and amount_for(screen.route(@source()), typed) is none
-    key: Str = if turn > 25 and is_refused {
-      "f"
-    } else if turn > 25 or (limit is not none and rng.below(2) == 0) {
-      if is_at_sink { "\r" } else { "f" }
-    } else if limit is not none {
-      keys_with_changes[rng.below(keys_with_changes.size)]
-    } else {
-      keys[rng.below(keys.size)]
-    }
-
-    if key == "u" and stages.size > 1 { _ = stages.pop() }
-    if key is "u" | "o" {
-      @expect_network(if key == "o" { @file } else { stages[stages.size - 1].network })
-    }
-
-    next = @press(key)
-    if next.net_sent(@source()) < @best { @expect_true_route(next) }
-    match key {
-      "\r" | " " if is_refused =>
-        expect next == screen and next.words.contains("can't push {typed} ")
-      "\r" | " " if is_at_sink => {
-        @expect_a_push(screen, next, number, typed)
-        typed = ""
-        stages.push(Stage { network: @network, labels: next.labels(), listed: number })
-      }
-      "f" => expect next.net_sent(@source()) == @best or next.route(@source()).last()?.to == @sink()
-      "r" | "o" => {
-        labels = next.pipes.map(pipe => "0/{pipe.capacity}")
-        emptied = Stage { network: @network, labels, listed: 0 }
-        if stages.last() != emptied { stages.push(emptied) }
-      }
-      else => {}
-    }
-
-    if [left, escape, "g", "f", "u", "r", "o"].has(key) { typed = "" }
-    expect next.words.contains("(typed)") == not typed.is_empty()
-    expect next.labels() == stages.last()?.labels
-    screen = next
-  }
-}
+// The tests
 
 test "every screen of a run keeps every rule, with the panes stacked or side by side" (seed: u32) {
   size = if seed % 2 == 0 { (150, 56) } else { (300, 30) }
@@ -419,12 +470,13 @@ test "so does every screen of a run with changes and undos" (seed: u32) {
   size = if seed % 2 == 0 { (150, 56) } else { (300, 30) }
   network = random_network(seed, most_junctions: 6)
   var student = Student.new(network, size)
-  student.play(seed, limit: 2 + (network.pipes.map(pipe => pipe.capacity).max() else 0))
+  widest = network.pipes.map(pipe => pipe.capacity).max() else 0
+  student.play(seed, Habits { changes_pipes: true, capacity_limit: widest + 2 })
 }
 
 test "so does every screen of a built-in lesson that's changed" (seed: u32) {
   var student = Student.new(app.built_in_lessons()[Int(seed) % 4].network, (80, 24))
-  student.play(seed, limit: 10)
+  student.play(seed, Habits { changes_pipes: true, capacity_limit: 10 })
 }
 
 test "so does every screen of a run with typed amounts" (seed: u32) {
@@ -435,5 +487,5 @@ test "so does every screen of a run with typed amounts" (seed: u32) {
   }
 
   var student = Student.new(network, (150, 56))
-  student.play(seed, limit: 30, types_amounts: true)
+  student.play(seed, Habits { changes_pipes: true, capacity_limit: 30, types_amounts: true })
 }
