@@ -3,7 +3,7 @@ import ./flow { Flow }
 import ./layout { Layout }
 import ./lesson { Lesson }
 import ./network { Amount, Network, Step, has_same_shape }
-import ./numeral { Numeral, has_mark }
+import ./numeral { Numeral, has_punctuation }
 import ./question { Question, Reply }
 import ./reroute { is_adapted }
 import ./run { Run, is_same_but_for_route, shows_greediest }
@@ -134,7 +134,7 @@ pub fn Board.step_of_interest(self) -> Step? {
 }
 
 // What Enter would push: the amount that's typed, or else all that the route has room for. It's
-// none if what's typed has a mark, is 0, or doesn't fit.
+// none if what's typed has punctuation, is 0, or doesn't fit.
 pub fn Board.amount_to_push(self) -> Amount? {
   require @run.is_at_sink()
   claim if result is some(amount) { @run.can_push(amount) }
@@ -157,13 +157,15 @@ spec fn is_pushed_along(before: Flow, path: [Step], after: Flow) -> Bool {
 }
 
 // With nothing typed, a push fills its narrowest step. Otherwise it sends just what's typed, and
-// nothing happens if that has a mark or doesn't fit.
+// nothing happens if that has punctuation or doesn't fit.
 spec fn is_pushed_as_asked(typed: Str, before: Run, after: Run) -> Bool {
   if typed.is_empty() {
     after.flow.total > before.flow.total
       and is_pushed_along(before.flow, before.route, after.flow)
       and any step in before.route { after.flow.spare(step) == 0 }
-  } else if not has_mark(typed) and parsed_int(typed) is some(amount) and before.can_push(amount) {
+  } else if not has_punctuation(typed)
+      and parsed_int(typed) is some(amount)
+      and before.can_push(amount) {
     after.flow.total == before.flow.total + amount
       and is_pushed_along(before.flow, before.route, after.flow)
   } else {
@@ -260,7 +262,7 @@ pub fn Board.type_amount(edit self, more: Numeral) {
   @typed_amount.add(more)
 }
 
-// Deletes the amount's last digit or mark, or steps back if nothing is typed.
+// Deletes the amount's last character, or steps back if nothing is typed.
 pub fn Board.erase(edit self) {
   claim if (old @typed_amount).is_empty() {
     has_effect(:step_back, @original.value, "", old @run, @run) and @typed_amount.is_empty()
@@ -409,8 +411,8 @@ pub fn Board.ask(edit self) {
 
 // Takes one key's worth of an answer to the question, if that's open.
 pub fn Board.answer(edit self, reply: Reply) {
-  // A number with a mark never becomes a capacity.
-  claim if old @question is some(asked) and has_mark(asked.typed) { @run == old @run }
+  // A number with punctuation never becomes a capacity.
+  claim if old @question is some(asked) and has_punctuation(asked.typed) { @run == old @run }
 
   // Only Enter changes the run, and only with a new capacity that isn't too large.
   claim if reply is :confirm

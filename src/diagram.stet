@@ -1,6 +1,6 @@
 // Draws a run as a picture, in either of its two panes. For terminals and readers that don't have
 // colors, the flow pane also tells the cut's pipes by their characters, and the spare pane the
-// route. Both put the numbers of a marked pipe in brackets.
+// route. Both put the numbers of the pipe that e asks about in brackets.
 import extra/tui { Frame, Style }
 import ./layout { Bar, Layout }
 import ./network { Amount, Network, Step }
@@ -45,9 +45,9 @@ pub data Picture {
   run: read Run,
   layout: read Layout,
   scale: Scale,
-  origin: (Int, Int),    // where the picture's top left cell is in the pane
-  chosen: Step? = none,  // the step that the student is about to take
-  marked: Size? = none,  // the pipe that the question is about
+  origin: (Int, Int),         // where the picture's top left cell is in the pane
+  chosen: Step? = none,       // the step that the student is about to take
+  asked_about: Size? = none,  // the pipe that the question is about
 }
 
 // One direction of a pipe. Its label is usually written just behind its head.
@@ -151,14 +151,20 @@ fn Picture.draw_arrow(self, edit frame: Frame, arrow: Arrow, is_half: Bool) {
     if points_right { start = (start + end) / 2 } else { end = (start + end) / 2 }
   }
 
-  is_marked = @marked == arrow.step.pipe
-  style = if is_marked { Style { color: arrow.style.color, reverse: true } } else { arrow.style }
+  is_asked_about = @asked_about == arrow.step.pipe
+  style = if is_asked_about {
+    Style { color: arrow.style.color, reverse: true }
+  } else {
+    arrow.style
+  }
+
   for column in max(start, 0)..min(end, frame.columns) { frame.put(column, row, arrow.line, style) }
 
-  // The label stays in the last gap, where no bar can be in its way. A marked pipe that only points
-  // back has it in the pipe's own last gap, since that's the part that the panes bring into sight.
-  label = if is_marked { "[{arrow.label}]" } else { " {arrow.label} " }
-  is_at_tail = is_marked and arrow.step.is_back and not is_half
+  // The label stays in the last gap, where no bar can be in its way. A bracketed pipe that only
+  // points back has it in the pipe's own last gap, since that's the part that the panes bring into
+  // sight.
+  label = if is_asked_about { "[{arrow.label}]" } else { " {arrow.label} " }
+  is_at_tail = is_asked_about and arrow.step.is_back and not is_half
   room = min(end - start, if is_half { @scale.gap / 2 } else { @scale.gap })
   inset = 1 + (room - 1 - label.size) / 2
   label_start = if points_right != is_at_tail { end - inset - label.size } else { start + inset }

@@ -1,7 +1,7 @@
 // A number as it's typed, whether it's an amount or a capacity.
 import ./network { Amount }
 
-// The marks can be typed only so that they're seen and refused. Skipping one would turn 2.5
+// Punctuation can be typed only so that it's seen and refused. Skipping it would turn 2.5
 // into 25.
 pub const symbols = "0123456789.,-+/"
 
@@ -12,13 +12,13 @@ const margin = ascii_set(" \r\n")
 
 pub fn from_paste(text: Str) -> Numeral? { Numeral.of(text.trim_chars(margin)) }
 
-pub fn has_mark(typed: Str) -> Bool {
+pub fn has_punctuation(typed: Str) -> Bool {
   claim result == any symbol in typed.bytes { not ('0' <= symbol <= '9') }
 
   not typed.bytes.all(symbol => symbol.is_digit())
 }
 
-// This is none if it has a mark, or is too large for an Int.
+// This is none if it has punctuation, or is too large for an Int.
 pub fn value_of(typed: Str) -> Amount? {
-  if has_mark(typed) { none } else { try typed.to_int() }
+  if has_punctuation(typed) { none } else { try typed.to_int() }
 }

@@ -101,7 +101,7 @@ test "a capacity of 1.5 is refused at Enter, and can be mended" {
   expect teacher.below().last() == "1. Narrowed S→T from 30 to 1"
 }
 
-test "an amount with a mark is refused for that, before any other reason" {
+test "an amount with punctuation is refused for that, before any other reason" {
   typed = each("-1", "+5", "1,000", "1/2", "0.0", "-", "-0", "+31", "99999999999999999999.")
   var teacher = Teacher.with_file("source S / sink T / S -> T 30")
   teacher.press("g" + typed + each("", "\r"))
@@ -109,7 +109,7 @@ test "an amount with a mark is refused for that, before any other reason" {
   expect teacher.has_total(0)
 }
 
-test "a capacity with a mark is refused for that, even if it's the same or too large" {
+test "a capacity with punctuation is refused for that, even if it's the same or too large" {
   typed = each("-5", "+5", "-", "-0", "+30", "99999999999999999999.")
   var teacher = Teacher.with_file("source S / sink T / S -> T 30")
   teacher.press("e{typed}\r")
@@ -141,7 +141,7 @@ test "a pasted number counts as typed, and any other paste does nothing" {
   expect teacher.below().last() == "1. Widened S→T from 30 to 45"
 }
 
-test "Ctrl-H deletes a digit or a mark, and steps back once there are none" {
+test "Ctrl-H deletes a character, and steps back once there are none" {
   var teacher = Teacher.with_file("source S / sink T / S -> T 30")
   teacher.press("g12" + ctrl_h)
   expect teacher.says("Enter pushes 1 (typed).")

@@ -4,11 +4,11 @@ import ./numeral { Numeral }
 
 pub type Reply = previous_pipe | next_pipe | text(Numeral) | erase | confirm | cancel
 
-// `is_refused` says that what's typed was entered, and had a mark or was too large.
+// `is_refused` says that what's typed was entered, and had punctuation or was too large.
 pub data Question { pipe: Size, typed: Text = "", is_refused: Bool = false }
 
 // The capacity that's asked for, which is the pipe's own if nothing is typed. It's none if that has
-// a mark, or if the capacities would add up to more than a file's may.
+// punctuation, or if the capacities would add up to more than a file's may.
 pub fn Question.capacity(self, network: Network) -> Amount? {
   if @typed.is_empty() { return network.pipes[@pipe].capacity }
   capacity = try numeral.value_of(@typed)

@@ -6,27 +6,28 @@ import ./samples { random_network, trap }
 import ./sight
 
 // What a pane shows in brackets, going by its characters alone.
-fn Teacher.marks(self, title: Str) -> List<Text> {
+fn Teacher.in_brackets(self, title: Str) -> List<Text> {
   text = sight.pane(@screen, title).map(row => sight.text_of(row)).join("")
   text.split('[').list()[1..].map(rest => Text(rest.cut(']').0))
 }
 
 // Goes once round the pipes, starting from wherever the question opens.
-fn Teacher.expect_each_pipe_marked(edit self) {
+fn Teacher.expect_each_pipe_bracketed(edit self) {
   flow = copy @app.board().run.flow
   @press("e")
   for _ in 0..flow.amounts.size {
     @press("lj" + down)
     pipe = @app.board().question?.pipe else panic("the question isn't open")
     (amount, capacity) = (flow.amounts[pipe], flow.network.pipes[pipe].capacity)
-    [label] = @marks("Flow / capacity") else panic("the flow pane hasn't one mark")
+    [label] =
+      @in_brackets("Flow / capacity") else panic("the flow pane hasn't one pair of brackets")
     expect sight.numbers_in(label)[..2] == [amount, capacity]
     spare = if amount < capacity { capacity - amount } else { amount }
-    expect @marks("Spare capacity").has("{spare}")
+    expect @in_brackets("Spare capacity").has("{spare}")
   }
 
   @press(escape)
-  expect @marks("Flow / capacity").is_empty() and @marks("Spare capacity").is_empty()
+  expect @in_brackets("Flow / capacity").is_empty() and @in_brackets("Spare capacity").is_empty()
 }
 
 // Its keys
@@ -93,10 +94,10 @@ test "e pauses automatic play, and the help and quitting work meanwhile" {
 
 // Showing which pipe it is about
 
-test "the question's pipe is brought into sight and marked in both panes" (seed: u32) {
+test "the question's pipe is brought into sight and bracketed in both panes" (seed: u32) {
   var teacher = Teacher.with_network(random_network(seed, most_junctions: 7))
   teacher.press("f\r".repeat(random.new(seed).below(4)))
-  teacher.expect_each_pipe_marked()
+  teacher.expect_each_pipe_bracketed()
 }
 
 test "so is a full pipe that's longer than the panes are wide" {
@@ -106,10 +107,10 @@ test "so is a full pipe that's longer than the panes are wide" {
   var teacher = Teacher.with_network(Network { names, pipes, source: 0, sink: 19 })
   teacher.press("g\r")
   expect teacher.header().ends_with(": 77")
-  teacher.expect_each_pipe_marked()
+  teacher.expect_each_pipe_bracketed()
 }
 
-test "a marked pipe is the only one that's highlighted, and still shows that it's in the cut" {
+test "a bracketed pipe is the only one that's highlighted, and still shows that it's in the cut" {
   (keys, label, strokes) = each(("e" + down, "[0/2]", "─"), ("g\rf\re", "[3/3]", "═"))
   var teacher = Teacher.built_in()
   teacher.press(keys)

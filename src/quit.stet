@@ -1,4 +1,4 @@
-// What q does, and the question that it asks if there's work to lose.
+// What q does, and the warning that it gives if there's work to lose.
 import extra/term_ui as ui
 import ./app { App }
 
@@ -10,7 +10,7 @@ pub fn ask_or_quit(edit app: App) {
   app.is_asking_to_quit = true
 }
 
-pub fn show_question(edit is_open: Bool) {
+pub fn show_warning(edit is_open: Bool) {
   ui.dialog("quit", "Quit", width: :fixed(warning.size + 4), () => ui.text(warning))
 
   // The dialog would keep some keys for itself, such as Tab and Page Down.

@@ -21,7 +21,7 @@ test "if any network has something to undo, q asks, and y quits" {
   expect teacher.session.has_quit()
 }
 
-test "n only closes the question" {
+test "n only closes the warning" {
   var teacher = Teacher.built_in()
   teacher.press("g\rnqn")
   expect not teacher.session.has_quit() and not teacher.is_asked_to_quit()
@@ -78,7 +78,7 @@ test "no single key but u or Ctrl-C loses a push or a change for good" (seed: u3
   }
 }
 
-test "any key but y only closes the question" (seed: u32) {
+test "any key but y only closes the warning" (seed: u32) {
   var before = Teacher.at_work(seed)
   if before.app.board().is_playing { before.press("a") }
   var asked = copy before
@@ -94,7 +94,7 @@ test "any key but y only closes the question" (seed: u32) {
   }
 }
 
-test "a paste isn't a key, so it doesn't answer the question" {
+test "a paste isn't a key, so it doesn't answer the warning" {
   var teacher = Teacher.built_in()
   teacher.press("g\rfq")
   (screen, app) = (copy teacher.screen, copy teacher.app)
@@ -118,7 +118,7 @@ test "going back leaves the panes, the list and the help where they were scrolle
   }
 }
 
-test "on a small screen, the whole question can be read" {
+test "on a small screen, the whole warning can be read" {
   var teacher =
     Teacher.with_file("source S / sink T / S -> T 4", (each(30, 80, 200), each(5, 7, 12)))
   teacher.press("g\r" + each("", "e", "?") + "q")

@@ -3,7 +3,7 @@ import ./board { Board }
 import ./cut { Cut }
 import ./flow { Flow }
 import ./network { Network, Step }
-import ./numeral { has_mark }
+import ./numeral { has_punctuation }
 import ./question { Question }
 import ./run { Change, Entry, Push }
 
@@ -47,7 +47,7 @@ pub fn status(board: Board) -> Status {
 
 // Why the amount that's typed can't be pushed.
 fn refusal(board: Board) -> Text {
-  reason = if has_mark(board.typed_amount) {
+  reason = if has_punctuation(board.typed_amount) {
     "type a whole number, in digits alone"
   } else if numeral.value_of(board.typed_amount) == 0 {
     "a push has to send at least 1"
@@ -63,7 +63,7 @@ fn what_if(flow: Flow, asked: Question) -> Status {
   network = flow.network
   place = "Pipe {pipe + 1} of {network.pipes.size}, {network.pipe_name(pipe)}"
   load = "{flow.amounts[pipe]} of {network.pipes[pipe].capacity}"
-  reason = if has_mark(typed) {
+  reason = if has_punctuation(typed) {
     "Type a whole number, in digits alone."
   } else {
     "That capacity is too large."

@@ -40,7 +40,7 @@ test "Backspace deletes one digit, and steps back once there are none" {
   expect teacher.below()[0] == "Path: S"
 }
 
-test "short of the sink a digit or a mark does nothing, even in automatic play or after the run" {
+test "short of the sink typing does nothing, even in automatic play or after the run" {
   var teacher = Teacher.built_in()
   teacher.press(each("", right, "a", "g\rf\r"))
   (screen, board) = (copy teacher.screen, copy teacher.app.board())

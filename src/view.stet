@@ -86,7 +86,7 @@ pub fn show(edit app: App) {
   }
 
   if app.is_help_open { help.show(edit app) }
-  if app.is_asking_to_quit { quit.show_question(edit app.is_asking_to_quit) }
+  if app.is_asking_to_quit { quit.show_warning(edit app.is_asking_to_quit) }
 }
 
 fn lesson_view(edit board: Board) {
@@ -200,7 +200,7 @@ fn pane_panel(board: Board, panes: Panes, pane: Pane) {
     scale: panes.scale,
     origin: panes.origin(cell),
     chosen: if board.question is none { board.chosen() } else { none },
-    marked: board.question?.pipe,
+    asked_about: board.question?.pipe,
   }
 
   title = with_hint(pane_title(pane), panes.hidden_sides(cell), panes.size.0)
