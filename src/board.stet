@@ -3,8 +3,8 @@ import ./flow { Flow }
 import ./layout { Layout }
 import ./lesson { Lesson }
 import ./network { Amount, Network, Step, has_same_shape }
-import ./numeral { Numeral, has_punctuation }
-import ./question { Question, Reply }
+import ./numeral { Numeral, TypedNumber, has_punctuation }
+import ./question { Question, Reply, new_capacity }
 import ./reroute { is_adapted }
 import ./run { Run, is_same_but_for_route, shows_greediest }
 import ./search { is_forward_path, is_shortest_path }
@@ -35,7 +35,7 @@ pub type Board {
   // Whether every path that's left takes something back. No path does before the first push.
   pub readonly is_greed_stuck: Bool = false,
   pub readonly is_playing: Bool = false,
-  pub readonly typed_amount: Text = "",  // what's typed for the next push
+  pub readonly typed_amount: TypedNumber = TypedNumber {},  // what's typed for the next push
   pub readonly question: Question? = none,
   // The cell of the picture that the user has scrolled to. It's none while the panes follow the
   // run.
@@ -133,15 +133,24 @@ pub fn Board.step_of_interest(self) -> Step? {
   Step { pipe: try cut.pipes.first(), is_back: false }
 }
 
-// What Enter would push: the amount that's typed, or else all that the route has room for. It's
-// none if what's typed has punctuation, is 0, or doesn't fit.
-pub fn Board.amount_to_push(self) -> Amount? {
-  require @run.is_at_sink()
-  claim if result is some(amount) { @run.can_push(amount) }
+pub type AmountRefusal = punctuation | zero | no_room
 
-  if @typed_amount.is_empty() { return @run.room() }
-  amount = try numeral.value_of(@typed_amount)
-  if 0 < amount <= @run.room() { amount } else { none }
+// What Enter would push: the amount that's typed, or else all that the route has room for.
+pub fn Board.amount_to_push(self) -> Amount {
+  require @run.is_at_sink()
+  claim if succeeds { @run.can_push(result) }
+
+  typed = @typed_amount.value() catch refusal {
+    fail match refusal {
+      :punctuation => AmountRefusal.punctuation
+      :too_large => AmountRefusal.no_room
+    }
+  }
+
+  amount = typed else return @run.room()
+  if amount == 0 { fail AmountRefusal.zero }
+  if amount > @run.room() { fail AmountRefusal.no_room }
+  amount
 }
 
 // Each step of the path has lost as much room as the total has gained. No other pipe has changed,
@@ -214,7 +223,7 @@ spec fn moves_choice(command: Command, before: Int, after: Int, count: Int) -> B
 
 // Does what the user asked. Any command takes over from a run that's playing by itself.
 pub fn Board.apply(edit self, command: Command) {
-  claim has_effect(command, @original.value, old @typed_amount, old @run, @run)
+  claim has_effect(command, @original.value, old @typed_amount.text, old @run, @run)
   claim if command is :undo { undoes_work(old self, self) } else { keeps_work(old self, self) }
   claim moves_choice(command, old @choice, @choice, @run.choices().size)
 
@@ -252,7 +261,7 @@ pub fn undo_takes_back(before: Board, command: Command) -> ProofOnly<Bool> {
 pub fn Board.type_amount(edit self, more: Numeral) {
   claim @run == old @run
   claim if @run.is_at_sink() {
-    @typed_amount == old @typed_amount + more and not @is_playing
+    @typed_amount.text == old @typed_amount.text + more and not @is_playing
   } else {
     self == old self
   }
@@ -267,10 +276,10 @@ pub fn Board.erase(edit self) {
   claim if (old @typed_amount).is_empty() {
     has_effect(:step_back, @original.value, "", old @run, @run) and @typed_amount.is_empty()
   } else {
-    @run == old @run and @typed_amount.size < (old @typed_amount).size
+    @run == old @run and @typed_amount.text.size < (old @typed_amount).text.size
   }
 
-  if @typed_amount.is_empty() { @apply(:step_back) } else { _ = @typed_amount.pop() }
+  if @typed_amount.is_empty() { @apply(:step_back) } else { @typed_amount.erase() }
 }
 
 pub fn Board.scroll_to(edit self, cell: (Int, Int)) { @scrolled_to = cell }
@@ -318,7 +327,7 @@ pub fn Board.play_on(edit self) {
 fn Board.perform(edit self, command: Command) {
   proved require @typed_amount.is_empty()
     or command is :previous_choice | :next_choice | :follow | :confirm
-  claim has_effect(command, @original.value, old @typed_amount, old @run, @run)
+  claim has_effect(command, @original.value, old @typed_amount.text, old @run, @run)
   claim if command is :undo { undoes_work(old self, self) } else { keeps_work(old self, self) }
   claim moves_choice(command, old @choice, @choice, @run.choices().size)
   claim if command is :greediest and not old @is_greed_stuck {
@@ -346,7 +355,7 @@ fn Board.perform(edit self, command: Command) {
     :next_choice => return @move_choice(1)
     :step_back => return @step_back()
     :confirm if @run.is_at_sink() => {
-      @run.push(@amount_to_push() else return)
+      @run.push(@amount_to_push() catch _ { return })
       @typed_amount.clear()
     }
     // allow(slow-guard): checking the route once for each key costs nothing that a user would notice.
@@ -412,13 +421,12 @@ pub fn Board.ask(edit self) {
 // Takes one key's worth of an answer to the question, if that's open.
 pub fn Board.answer(edit self, reply: Reply) {
   // A number with punctuation never becomes a capacity.
-  claim if old @question is some(asked) and has_punctuation(asked.typed) { @run == old @run }
+  claim if old @question is some(asked) and has_punctuation(asked.typed.text) { @run == old @run }
 
   // Only Enter changes the run, and only with a new capacity that isn't too large.
   claim if reply is :confirm
       and old @question is some(asked)
-      and asked.capacity(old @run.flow.network) is some(capacity)
-      and capacity != (old @run).flow.network.pipes[asked.pipe].capacity {
+      and new_capacity(asked, old @run.flow.network) is some(capacity) {
     is_adapted(old @run.flow, asked.pipe, capacity, @run.flow)
       and @run.route.is_empty()
       and @typed_amount.is_empty()
@@ -427,13 +435,21 @@ pub fn Board.answer(edit self, reply: Reply) {
     @run == old @run and @choice == old @choice and @typed_amount == old @typed_amount
   }
 
-  Question { pipe, typed, .. } = copy @question else return
+  asked = copy @question else return
+  pipe = asked.pipe
+  var typed = asked.typed
   count = @run.flow.network.pipes.size
   match reply {
     :previous_pipe => @show_question(Question { pipe: (pipe - 1).floor_mod(count) })
     :next_pipe => @show_question(Question { pipe: (pipe + 1) % count })
-    :text(more) => @question = Question { pipe, typed: typed + more }
-    :erase => @question = Question { pipe, typed: typed.first_bytes(max(typed.size - 1, 0)) }
+    :text(more) => {
+      typed.add(more)
+      @question = Question { pipe, typed }
+    }
+    :erase => {
+      typed.erase()
+      @question = Question { pipe, typed }
+    }
     :cancel => @show_question(none)
     :confirm => @enter(Question { pipe, typed })
   }
@@ -450,8 +466,8 @@ fn Board.show_question(edit self, take question: Question?) {
 fn Board.enter(edit self, take asked: Question) {
   proved require asked.pipe < @run.flow.network.pipes.size
 
-  capacity = asked.capacity(@run.flow.network) else {
-    @question = Question { ..asked, is_refused: true }
+  capacity = asked.capacity(@run.flow.network) catch refusal {
+    @question = Question { ..asked, refusal }
     return
   }
 

@@ -5,7 +5,7 @@ import ./network { Amount }
 // into 25.
 pub const symbols = "0123456789.,-+/"
 
-// All or part of a typed number.
+// What one key or one paste adds to a number.
 pub type Numeral = Text where not it.is_empty() and it.bytes.all(symbol => symbols.has(symbol))
 
 const margin = ascii_set(" \r\n")
@@ -18,7 +18,19 @@ pub fn has_punctuation(typed: Str) -> Bool {
   not typed.bytes.all(symbol => symbol.is_digit())
 }
 
-// This is none if it has punctuation, or is too large for an Int.
-pub fn value_of(typed: Str) -> Amount? {
-  if has_punctuation(typed) { none } else { try typed.to_int() }
+// What has been typed so far.
+pub data TypedNumber { text: Text = "" }
+
+pub type Refusal = punctuation | too_large
+
+pub fn TypedNumber.is_empty(self) -> Bool { @text.is_empty() }
+pub fn TypedNumber.add(edit self, more: Numeral) { @text.add(more) }
+pub fn TypedNumber.erase(edit self) { _ = @text.pop() }
+pub fn TypedNumber.clear(edit self) { @text.clear() }
+
+// This is none if nothing is typed.
+pub fn TypedNumber.value(self) -> Amount? {
+  if @is_empty() { return none }
+  if has_punctuation(@text) { fail Refusal.punctuation }
+  @text.to_int() else fail Refusal.too_large
 }

@@ -1,18 +1,26 @@
 // The question that asks what if a pipe had another capacity, as far as it has been answered.
 import ./network { Amount, Network }
-import ./numeral { Numeral }
+import ./numeral { Numeral, Refusal, TypedNumber }
 
 pub type Reply = previous_pipe | next_pipe | text(Numeral) | erase | confirm | cancel
 
-// `is_refused` says that what's typed was entered, and had punctuation or was too large.
-pub data Question { pipe: Size, typed: Text = "", is_refused: Bool = false }
+// `refusal` is why Enter didn't take what's typed.
+pub data Question { pipe: Size, typed: TypedNumber = TypedNumber {}, refusal: Refusal? = none }
 
-// The capacity that's asked for, which is the pipe's own if nothing is typed. It's none if that has
-// punctuation, or if the capacities would add up to more than a file's may.
-pub fn Question.capacity(self, network: Network) -> Amount? {
-  if @typed.is_empty() { return network.pipes[@pipe].capacity }
-  capacity = try numeral.value_of(@typed)
-  if can_add_up(network, @pipe, capacity) { capacity } else { none }
+// The capacity that's asked for, which is the pipe's own if nothing is typed. It's too large if the
+// capacities would add up to more than a file's may.
+pub fn Question.capacity(self, network: Network) -> Amount {
+  capacity = @typed.value() else return network.pipes[@pipe].capacity
+  if not can_add_up(network, @pipe, capacity) { fail Refusal.too_large }
+  capacity
+}
+
+// The capacity that Enter has to give the pipe, or none if it has to leave the network alone.
+pub spec fn new_capacity(asked: Question, network: Network) -> Int? {
+  capacity = try parsed_int(asked.typed.text)
+  fits = capacity + others_capacity(network, asked.pipe, network.pipes.size) <= Int.max_value()
+  is_new = capacity != network.pipes.get(asked.pipe)?.capacity
+  if not numeral.has_punctuation(asked.typed.text) and fits and is_new { capacity } else { none }
 }
 
 fn can_add_up(network: Network, changed: Size, capacity: Amount) -> Bool {

@@ -5,6 +5,12 @@ import ./network { Pipe }
 import ./samples { random_network, trap }
 import ./sight
 
+fn answered(digits: Numeral) -> Question {
+  var asked = Question { pipe: 0 }
+  asked.typed.add(digits)
+  asked
+}
+
 // What a pane shows in brackets, going by its characters alone.
 fn Teacher.in_brackets(self, title: Str) -> List<Text> {
   text = sight.pane(@screen, title).map(row => sight.text_of(row)).join("")
@@ -126,16 +132,12 @@ test "a bracketed pipe is the only one that's highlighted, and still shows that 
 
 // The other pipes of the trap add up to 10.
 test "a capacity is refused just when all of them would add up to more than a file's may" {
-  for (typed, capacity) in [
-    ("", some(3)),
-    ("0", some(0)),
-    ("000000000000000000000007", some(7)),
-    ("9223372036854775797", some(Int.max_value() - 10)),
-    ("9223372036854775798", none),
-    ("9223372036854775808", none),
-    ("18446744073709551617", none),
-  ] {
-    expect Question { pipe: 0, typed }.capacity(trap()) == capacity
+  expect Question { pipe: 0 }.capacity(trap()) == 3
+  expect answered("0").capacity(trap()) == 0
+  expect answered("000000000000000000000007").capacity(trap()) == 7
+  expect answered("9223372036854775797").capacity(trap()) == Int.max_value() - 10
+  for digits in ["9223372036854775798", "9223372036854775808", "18446744073709551617"] {
+    expect answered(digits).capacity(trap()) fails :too_large
   }
 }
 

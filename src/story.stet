@@ -1,9 +1,8 @@
 // Says in words what each push or change did, and where the run stands.
-import ./board { Board }
+import ./board { AmountRefusal, Board }
 import ./cut { Cut }
 import ./flow { Flow }
 import ./network { Network, Step }
-import ./numeral { has_punctuation }
 import ./question { Question }
 import ./run { Change, Entry, Push }
 
@@ -20,8 +19,10 @@ pub fn status(board: Board) -> Status {
 
   headline = "Path: {route_text(network, run.route)}"
   if run.is_at_sink() {
-    amount = board.amount_to_push()
-      else return Status { mood: :stuck, headline, advice: refusal(board) }
+    amount = board.amount_to_push() catch refusal {
+      return Status { mood: :stuck, headline, advice: refusal_text(board, refusal) }
+    }
+
     tag = if board.typed_amount.is_empty() { "" } else { " (typed)" }
     advice = "Enter pushes {amount}{tag}{taking_back(network, run.route, amount)}."
     return Status { mood: :choosing, headline, advice }
@@ -45,34 +46,31 @@ pub fn status(board: Board) -> Status {
   Status { mood: :choosing, headline, advice: offer }
 }
 
-// Why the amount that's typed can't be pushed.
-fn refusal(board: Board) -> Text {
-  reason = if has_punctuation(board.typed_amount) {
-    "type a whole number, in digits alone"
-  } else if numeral.value_of(board.typed_amount) == 0 {
-    "a push has to send at least 1"
-  } else {
-    "this path only has room for {board.run.room()}"
+fn refusal_text(board: Board, refusal: AmountRefusal) -> Text {
+  reason = match refusal {
+    :punctuation => "type a whole number, in digits alone"
+    :zero => "a push has to send at least 1"
+    :no_room => "this path only has room for {board.run.room()}"
   }
 
-  "Enter can't push {board.typed_amount} (typed): {reason}."
+  "Enter can't push {board.typed_amount.text} (typed): {reason}."
 }
 
 fn what_if(flow: Flow, asked: Question) -> Status {
-  Question { pipe, typed, is_refused } = asked
+  Question { pipe, typed, refusal } = asked
   network = flow.network
   place = "Pipe {pipe + 1} of {network.pipes.size}, {network.pipe_name(pipe)}"
   load = "{flow.amounts[pipe]} of {network.pipes[pipe].capacity}"
-  reason = if has_punctuation(typed) {
-    "Type a whole number, in digits alone."
-  } else {
-    "That capacity is too large."
+  advice = match refusal {
+    none => ""
+    some(:punctuation) => "Type a whole number, in digits alone."
+    some(:too_large) => "That capacity is too large."
   }
 
   Status {
     mood: :asking,
-    headline: "What if? {place}, carries {load}. New capacity: {typed}".trim_end(),
-    advice: if is_refused { reason } else { "" },
+    headline: "What if? {place}, carries {load}. New capacity: {typed.text}".trim_end(),
+    advice,
   }
 }
 
