@@ -55,8 +55,8 @@ pub type Board {
   claim every earlier in @earlier_runs { has_same_shape(earlier.flow.network, @original.value) }
   claim every method { @original == old @original and @layout == old @layout }
 
-  // Only an undo loses work. `apply` and `perform` claim this of their other commands.
-  claim every method except [apply, perform] { keeps_work(old self, self) }
+  // Only an undo loses work. `apply` claims this of its other commands.
+  claim every method except [apply] { keeps_work(old self, self) }
 
 // Whether two boards have the same capacities, flow and list, and the same left to undo.
 spec fn has_same_work(one: Board, other: Board) -> Bool {
@@ -189,15 +189,11 @@ spec fn is_start_of(network: Network, run: Run) -> Bool {
 }
 
 // What each command has to do to the run. In particular, f and then Enter always raise the flow.
-spec fn has_effect(
-  command: Command,
-  original: Network,
-  typed: Str,
-  before: Run,
-  after: Run,
-) -> Bool {
+spec fn has_effect(command: Command, board_before: Board, board_after: Board) -> Bool {
+  (before, after) = (board_before.run, board_after.run)
   match command {
-    :confirm if before.is_at_sink() => is_pushed_as_asked(typed, before, after)
+    :confirm if before.is_at_sink() =>
+      is_pushed_as_asked(board_before.typed_amount.text, before, after)
     :previous_choice | :next_choice | :play_or_pause => after == before
     :step_back => is_same_but_for_route(after, before)
       and after.route == before.route[..max(before.route.size - 1, 0)]
@@ -205,9 +201,9 @@ spec fn has_effect(
     :greediest => is_same_but_for_route(after, before) and shows_greediest(after)
     :shortest => is_same_but_for_route(after, before)
       and (is_shortest_path(after.flow, after.route) or after.final_cut() is not none)
-    :undo => true  // It may bring back an earlier run, so `undoes_work` says what it does.
+    :undo => undoes_work(board_before, board_after)
     :restart => is_start_of(before.flow.network, after)
-    :restore => is_start_of(original, after)
+    :restore => is_start_of(board_before.original.value, after)
     :follow | :confirm => is_same_but_for_route(after, before)
   }
 }
@@ -221,10 +217,14 @@ spec fn moves_choice(command: Command, before: Int, after: Int, count: Int) -> B
   }
 }
 
+fn keeps_amount(command: Command) -> Bool {
+  command is :previous_choice | :next_choice | :follow | :confirm
+}
+
 // Does what the user asked. Any command takes over from a run that's playing by itself.
 pub fn Board.apply(edit self, command: Command) {
-  claim has_effect(command, @original.value, old @typed_amount.text, old @run, @run)
-  claim if command is :undo { undoes_work(old self, self) } else { keeps_work(old self, self) }
+  claim has_effect(command, old self, self)
+  claim if command is not :undo { keeps_work(old self, self) }
   claim moves_choice(command, old @choice, @choice, @run.choices().size)
 
   // An amount is never left over for another path or another flow.
@@ -240,9 +240,37 @@ pub fn Board.apply(edit self, command: Command) {
     @run.route == old @run.route + [step]
   }
 
-  if command is not :previous_choice | :next_choice | :follow | :confirm { @typed_amount.clear() }
+  // Automatic play relies on these two.
+  claim if command is :greediest and not old @is_greed_stuck {
+    @run.is_at_sink() or @run.final_cut() is not none
+  }
+
+  claim if command is :shortest and @run.outlook is :path(path) { @run.route == path }
+
+  if not keeps_amount(command) { @typed_amount.clear() }
   @is_playing = command is :play_or_pause and not @is_playing and @run.final_cut() is none
-  @perform(command)
+  @scrolled_to = none
+  match command {
+    :play_or_pause => return
+    :previous_choice => return @move_choice(-1)
+    :next_choice => return @move_choice(1)
+    :step_back => return @step_back()
+    :confirm if @run.is_at_sink() => {
+      @run.push(@amount_to_push() catch _ { return })
+      @typed_amount.clear()
+    }
+    // allow(slow-guard): checking the route once for each key costs nothing that a user would notice.
+    :follow | :confirm => @run.extend_route(@chosen() else return)
+    :clear_route => @run.clear_route()
+    :greediest => _ = @run.find_greediest()
+    :shortest => @run.find_shortest()
+    :undo => undo(edit @run, edit @earlier_runs)
+    :restart => start_over(edit @run, edit @earlier_runs, @run.flow.network)
+    :restore => start_over(edit @run, edit @earlier_runs, @original.value)
+  }
+
+  @choice = 0
+  @is_greed_stuck = leaves_greed_stuck(@run)
 }
 
 // Whatever any other command does to the class's work, one undo takes it back.
@@ -274,7 +302,7 @@ pub fn Board.type_amount(edit self, more: Numeral) {
 // Deletes the amount's last character, or steps back if nothing is typed.
 pub fn Board.erase(edit self) {
   claim if (old @typed_amount).is_empty() {
-    has_effect(:step_back, @original.value, "", old @run, @run) and @typed_amount.is_empty()
+    has_effect(:step_back, old self, self) and @typed_amount.is_empty()
   } else {
     @run == old @run and @typed_amount.text.size < (old @typed_amount).text.size
   }
@@ -320,56 +348,10 @@ pub fn Board.play_on(edit self) {
   }
 
   is_greedy = not @is_greed_stuck and not @run.history.any(entry => entry.takes_back())
-  @perform(if @run.is_at_sink() { :confirm } else if is_greedy { :greediest } else { :shortest })
-  if @run.final_cut() is not none { @pause() }
-}
+  @apply(if @run.is_at_sink() { :confirm } else if is_greedy { :greediest } else { :shortest })
 
-fn Board.perform(edit self, command: Command) {
-  proved require @typed_amount.is_empty()
-    or command is :previous_choice | :next_choice | :follow | :confirm
-  claim has_effect(command, @original.value, old @typed_amount.text, old @run, @run)
-  claim if command is :undo { undoes_work(old self, self) } else { keeps_work(old self, self) }
-  claim moves_choice(command, old @choice, @choice, @run.choices().size)
-  claim if command is :greediest and not old @is_greed_stuck {
-    @run.is_at_sink() or @run.final_cut() is not none
-  }
-
-  claim if command is :follow | :confirm and (old self).chosen() is some(step) {
-    @run.route == old @run.route + [step]
-  }
-
-  claim if command is :shortest and @run.outlook is :path(path) { @run.route == path }
-  claim if command is :greediest | :shortest { @run.history == old @run.history }
-  claim if command is :confirm and @run.flow.total > old @run.flow.total {
-    @typed_amount.is_empty()
-  } else {
-    @typed_amount == old @typed_amount
-  }
-
-  claim @typed_amount.is_empty() or @run == old @run
-
-  @scrolled_to = none
-  match command {
-    :play_or_pause => return
-    :previous_choice => return @move_choice(-1)
-    :next_choice => return @move_choice(1)
-    :step_back => return @step_back()
-    :confirm if @run.is_at_sink() => {
-      @run.push(@amount_to_push() catch _ { return })
-      @typed_amount.clear()
-    }
-    // allow(slow-guard): checking the route once for each key costs nothing that a user would notice.
-    :follow | :confirm => @run.extend_route(@chosen() else return)
-    :clear_route => @run.clear_route()
-    :greediest => _ = @run.find_greediest()
-    :shortest => @run.find_shortest()
-    :undo => undo(edit @run, edit @earlier_runs)
-    :restart => start_over(edit @run, edit @earlier_runs, @run.flow.network)
-    :restore => start_over(edit @run, edit @earlier_runs, @original.value)
-  }
-
-  @choice = 0
-  @is_greed_stuck = leaves_greed_stuck(@run)
+  // Like any command, that paused the play. This resumes it, unless the run is over.
+  @apply(:play_or_pause)
 }
 
 // Begins a new run, and puts the old one aside unless it was no different.

@@ -175,8 +175,7 @@ pub spec fn Run.can_push(self, amount: Int) -> Bool {
 pub fn Run.push(edit self, amount: Amount) {
   require @is_at_sink()
   proved require @can_push(amount)
-  claim @flow.total > old @flow.total and @flow.network == old @flow.network
-  claim @flow.total == old @flow.total + amount
+  claim @flow.total == old @flow.total + amount and @flow.network == old @flow.network
 
   // Each step loses that much room, and no other pipe changes.
   claim every step in old @route {
