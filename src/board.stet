@@ -22,6 +22,7 @@ pub type Command =
   | restart
   | restore  // restart with the file's capacities
   | play_or_pause
+  | change(pipe: Size, capacity: Amount)  // what an answer to e's question asks for
 
 pub type Board {
   pub readonly title: Text,
@@ -204,6 +205,9 @@ spec fn has_effect(command: Command, board_before: Board, board_after: Board) ->
     :undo => undoes_work(board_before, board_after)
     :restart => is_start_of(before.flow.network, after)
     :restore => is_start_of(board_before.original.value, after)
+    :change(pipe, capacity) => is_adapted(before.flow, pipe, capacity, after.flow)
+      and after.route.is_empty()
+      and after.history.last()?.before == before.flow
     :follow | :confirm => is_same_but_for_route(after, before)
   }
 }
@@ -223,6 +227,7 @@ fn keeps_amount(command: Command) -> Bool {
 
 // Does what the user asked. Any command takes over from a run that's playing by itself.
 pub fn Board.apply(edit self, command: Command) {
+  require if command is :change(pipe, _) { pipe < @run.flow.network.pipes.size }
   claim has_effect(command, old self, self)
   claim if command is not :undo { keeps_work(old self, self) }
   claim moves_choice(command, old @choice, @choice, @run.choices().size)
@@ -267,6 +272,7 @@ pub fn Board.apply(edit self, command: Command) {
     :undo => undo(edit @run, edit @earlier_runs)
     :restart => start_over(edit @run, edit @earlier_runs, @run.flow.network)
     :restore => start_over(edit @run, edit @earlier_runs, @original.value)
+    :change(pipe, capacity) => @run.change_capacity(pipe, capacity)
   }
 
   @choice = 0
@@ -391,13 +397,13 @@ fn Board.step_back(edit self) {
   @choice = @choices().find(last) else panic("a route's step wasn't one of the choices")
 }
 
-// Opens the question at the cut's first pipe, or else at the network's first, if it has any.
+// Opens e's question, if there's a pipe to ask about.
 pub fn Board.ask(edit self) {
   claim @run == old @run and @choice == old @choice and @typed_amount == old @typed_amount
 
-  if @run.flow.network.pipes.is_empty() { return }
+  asked = Question.opening(@run) else return
   @pause()
-  @show_question(Question { pipe: @run.final_cut()?.pipes.first() else 0 })
+  @set_question(asked)
 }
 
 // Takes one key's worth of an answer to the question, if that's open.
@@ -417,46 +423,22 @@ pub fn Board.answer(edit self, reply: Reply) {
     @run == old @run and @choice == old @choice and @typed_amount == old @typed_amount
   }
 
-  asked = copy @question else return
-  pipe = asked.pipe
-  var typed = asked.typed
-  count = @run.flow.network.pipes.size
-  match reply {
-    :previous_pipe => @show_question(Question { pipe: (pipe - 1).floor_mod(count) })
-    :next_pipe => @show_question(Question { pipe: (pipe + 1) % count })
-    :text(more) => {
-      typed.add(more)
-      @question = Question { pipe, typed }
+  asked = @question else return
+  match asked.outcome_of(reply, @run.flow.network) {
+    :stay(edited) => @question = edited
+    :move_to(next) => @set_question(next)
+    :close => @set_question(none)
+    :change(pipe, capacity) => {
+      @set_question(none)
+      @apply(:change(pipe, capacity))
     }
-    :erase => {
-      typed.erase()
-      @question = Question { pipe, typed }
-    }
-    :cancel => @show_question(none)
-    :confirm => @enter(Question { pipe, typed })
   }
 }
 
 // The panes go back to what matters most, wherever they had been scrolled to.
-fn Board.show_question(edit self, take question: Question?) {
+fn Board.set_question(edit self, take question: Question?) {
   proved require if question is some(asked) { asked.pipe < @run.flow.network.pipes.size }
 
   @question = question
   @scrolled_to = none
-}
-
-fn Board.enter(edit self, take asked: Question) {
-  proved require asked.pipe < @run.flow.network.pipes.size
-
-  capacity = asked.capacity(@run.flow.network) catch refusal {
-    @question = Question { ..asked, refusal }
-    return
-  }
-
-  @show_question(none)
-  if capacity == @run.flow.network.pipes[asked.pipe].capacity { return }
-  @run.change_capacity(asked.pipe, capacity)
-  @typed_amount.clear()
-  @choice = 0
-  @is_greed_stuck = leaves_greed_stuck(@run)
 }
