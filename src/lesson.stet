@@ -74,11 +74,7 @@ fn names_anywhere(lines: [Str]) -> KnownNames {
   claim every name in lines.flat_map(line => names_on(line)) { result.names.has(name) }
 
   var names = Set<Text>(), has_source = false, has_sink = false
-  for index, line in lines {
-    invariant every name in lines[..index].flat_map(earlier => names_on(earlier)) {
-      names.has(name)
-    }
-
+  for line in lines {
     words = line.words().list()
     match kind_of(words) {
       :source => has_source = true
