@@ -43,7 +43,7 @@ None.
 ### A typed number
 - An amount and a capacity are typed alike, from digits and the punctuation `.`, `,`, `-`, `+` and `/`. Typing leaves the panes where they were scrolled to, and short of the sink it does nothing at all, outside e's question. Zeros in front don't alter a number, but each is a character for Backspace to delete.
 - A paste counts as typed if it has only those characters, once the plain spaces, CRs and LFs around it are dropped. Any other paste does nothing, even a blank one or one with a tab.
-- A number with punctuation is refused for that, before any other reason, and a refused number stays typed. The words refuse an amount as soon as it's typed, and Enter and Space then keep the path and push nothing. A capacity is refused at Enter, with `Type a whole number, in digits alone.` or `That capacity is too large.`, which stays until the number is edited or the pipe is left.
+- A number with punctuation is refused for that, before any other reason, and a refused number stays typed. The words refuse an amount as soon as it's typed, and Enter and Space then keep the path and push nothing. A capacity is refused at Enter, with `Type a whole number, in digits alone.`, or with `That capacity is too large.` if the capacities would add up to more than a file's may. That message stays until the number is edited or the pipe is left.
 - An amount is forgotten by its push, by a change of capacity, and by ←, Esc, g, f, a, u, r and o, even if that key has nothing else to do. Everything else keeps it, so it waits while the help, e's question, q's warning or another network is shown, and keys pressed there don't touch it.
 
 ### e's question
